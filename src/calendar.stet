@@ -1,0 +1,171 @@
+// Turns weekly working hours on a local clock into stretches of real time.
+import json { Json }
+import time
+import tzdata
+import zone
+
+pub const minutes_per_day = 24 * 60
+
+// An instant, as minutes since the start of 1970 in UTC.
+pub type Minute = Int
+
+// The minutes from `start` up to, but not including, `end`.
+pub data Span { start: Minute, end: Minute } where start <= end
+
+pub fn Span.minutes(self) -> Int { @end - @start }
+
+pub fn Span.overlap(self, other: Span) -> Int {
+  max(min(@end, other.end) - max(@start, other.start), 0)
+}
+
+pub data OffCalendar {}
+
+pub OffCalendar is Shown {
+  fn text(self) -> LogLine { "the simulation doesn't fit in the years 0 to 9999" }
+}
+
+// Whole months, from midnight UTC on the first day.
+pub fn months_from(first: time.Date, months: Int) -> Span {
+  require months >= 0
+
+  last = first.plus_months(months) else fail OffCalendar {}
+  Span { start: minute_of(first.start_of_day()), end: minute_of(last.start_of_day()) }
+}
+
+fn minute_of(moment: Moment) -> Minute { moment.seconds().floor_div(60) }
+fn moment_of(minute: Minute) -> Moment { Moment.from_seconds(minute * 60) }
+
+pub type TimeZone { name: Text, rules: zone.Zone }
+
+pub TimeZone is Shown {
+  fn text(self) -> Text { @name }
+}
+
+pub TimeZone is FromText {
+  misfit = "must be a time zone, such as Europe/Dublin"
+
+  fn read(text: Str) -> TimeZone? { TimeZone { name: text, rules: try tzdata.load(text) } }
+}
+
+// A time that the clocks show twice means the first, and one that they skip moves on with them.
+fn TimeZone.minute_at(self, date: time.Date, clock: time.TimeOfDay) -> Minute {
+  match @rules.to_moment(zone.LocalTime { date, time: clock }) {
+    :unique(moment) | :ambiguous(moment, _) | :skipped(_, moment) => minute_of(moment)
+  }
+}
+
+type Weekday = mon | tue | wed | thu | fri | sat | sun
+
+pub type Days { worked: List<Weekday> } where worked.size > 0
+
+pub Days is Shown {
+  fn text(self) -> Text { @worked.map(day => day.name).join(",") }
+}
+
+pub Days is FromText {
+  misfit = "must be days of the week, such as mon-fri or sat,sun"
+
+  fn read(text: Str) -> Days? {
+    var worked = List<Weekday>()
+    for range in text.lower_ascii().split(',') {
+      (from, to) = range.cut('-')
+      first = Int(try Weekday.from_name(from.trim()))
+      last = Int(try Weekday.from_name((to else from).trim()))
+      for later in 0..=(last - first).floor_mod(7) {
+        worked.push_unique(Weekday.all[(first + later) % 7])
+      }
+    }
+
+    Days { worked }
+  }
+}
+
+// Hours that don't end later than they start run into the next day.
+pub type Hours { from: time.TimeOfDay, to: time.TimeOfDay }
+
+pub Hours is Shown {
+  fn text(self) -> Text { "{clock_text(@from)}-{clock_text(@to)}" }
+}
+
+pub Hours is FromText {
+  misfit = "must be hours of the day, such as 09:00-17:30"
+
+  fn read(text: Str) -> Hours? {
+    (from, to) = text.cut('-')
+    end = (try to).trim()
+    Hours {
+      from: try read_clock(from.trim()),
+      to: try read_clock(if end == "24:00" { "00:00" } else { end }),
+    }
+  }
+}
+
+fn clock_text(clock: time.TimeOfDay) -> Text {
+  "{clock.hour.zero_pad(2)}:{clock.minute.zero_pad(2)}"
+}
+
+fn read_clock(text: Str) -> time.TimeOfDay? {
+  if text.size == "HH:MM".size { time.TimeOfDay.parse(text) } else { none }
+}
+
+fn Hours.is_overnight(self) -> Bool { @to.ms_since_midnight() <= @from.ms_since_midnight() }
+
+fn Hours.minutes(self) -> Int {
+  apart = (@to.ms_since_midnight() - @from.ms_since_midnight()) / 60_000
+  if @is_overnight() { apart + minutes_per_day } else { apart }
+}
+
+// `days` are those on which the hours start.
+pub data Schedule { zone: TimeZone, days: Days, hours: Hours }
+
+pub Schedule is Json
+
+// The working time in a week when the clocks don't change.
+pub fn Schedule.minutes_per_week(self) -> Int { @days.worked.size * @hours.minutes() }
+
+// What's left of the working day at `from`, or else the whole of the next one.
+pub fn Schedule.next_span(self, from: Minute) -> Span {
+  claim if succeeds { from <= result.start < result.end }
+
+  // Yesterday's hours may run past midnight.
+  var date = @zone.rules.to_local(moment_of(from)).date.plus_days(-1) else fail OffCalendar {}
+  loop {
+    next_date = date.plus_days(1) else fail OffCalendar {}
+    if @days.worked.has(Weekday.all[date.weekday() - 1]) {
+      start = max(@zone.minute_at(date, @hours.from), from)
+      end = @zone.minute_at(if @hours.is_overnight() { next_date } else { date }, @hours.to)
+      if start < end { return Span { start, end } }
+    }
+
+    date = next_date
+  }
+}
+
+// The working time inside the period, in order.
+pub fn Schedule.spans_in(self, period: Span) -> List<Span> {
+  var spans = List<Span>(), span = @next_span(period.start)
+  while span.start < period.end {
+    spans.push(Span { start: span.start, end: min(span.end, period.end) })
+    span = @next_span(span.end)
+  }
+
+  spans
+}
+
+pub fn Schedule.minutes_in(self, period: Span) -> Int {
+  @spans_in(period).sum(span => span.minutes())
+}
+
+// When something that takes this many working minutes is done, if it can start at `from`.
+pub fn Schedule.after_working(self, from: Minute, minutes: Int) -> Minute {
+  require minutes > 0
+  claim if succeeds { result > from }
+
+  var left = minutes, span = @next_span(from)
+  while left > span.minutes() {
+    left -= span.minutes()
+    span = @next_span(span.end)
+  }
+
+  span.start + left
+}

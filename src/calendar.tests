@@ -1,0 +1,58 @@
+import ./fixtures { between, schedule, utc }
+
+test "Friday's work carries over the weekend" {
+  tokyo = schedule("Asia/Tokyo", "mon-fri", "09:00-17:00")
+  expect tokyo.next_span(utc("2027-01-08 07:59")) == between("2027-01-08 07:59", "2027-01-08 08:00")
+  expect tokyo.next_span(utc("2027-01-08 08:00")) == between("2027-01-11 00:00", "2027-01-11 08:00")
+  expect tokyo.after_working(utc("2027-01-08 07:00"), 60) == utc("2027-01-08 08:00")
+  expect tokyo.after_working(utc("2027-01-08 07:00"), 61) == utc("2027-01-11 00:01")
+}
+
+test "a night shift is shorter or longer when the clocks change" {
+  nights = schedule("Europe/Berlin", "sat", "22:00-06:00")
+  expect nights.next_span(utc("2027-03-20 00:00")).minutes() == 8 * 60
+  expect nights.next_span(utc("2027-03-27 00:00")).minutes() == 7 * 60
+  expect nights.next_span(utc("2027-10-30 00:00")).minutes() == 9 * 60
+}
+
+test "hours that the clocks skip aren't worked" {
+  early = schedule("Europe/Berlin", "sun", "02:30-03:00")
+  expect early.next_span(utc("2027-03-27 00:00")) == between("2027-04-04 00:30", "2027-04-04 01:00")
+}
+
+test "days may wrap around the week, and hours may fill the day" {
+  expect "{schedule("UTC", "Sat-mon, wed,sun", "09:00-17:00").days}" == "sat,sun,mon,wed"
+  expect schedule("UTC", "mon-sun", "00:00-24:00").minutes_per_week() == 7 * 24 * 60
+}
+
+test "mistyped hours are refused" {
+  expect Hours.read(each("", "09:00", "9-17", "09:00-25:00", "24:00-08:00", "09:00:30-17:00"))
+    is none
+}
+
+test "mistyped days are refused" {
+  expect Days.read(each("", "mon-", "mon,,fri", "monday")) is none
+}
+
+expect TimeZone.read("Europe/Atlantis") is none
+
+test "the calendar's end is reported" {
+  expect schedule("UTC", "mon", "09:00-17:00")
+    .after_working(utc("9999-12-01 00:00"), 10_000) fails OffCalendar {}
+}
+
+test "the spans hold just the minutes when the local clock shows working hours" {
+  name = each("America/Los_Angeles", "Europe/Dublin", "Asia/Kathmandu", "Australia/Lord_Howe")
+  (from, to) = each(("09:00", "17:30"), ("22:00", "06:00"), ("08:00", "08:00"))
+  working = schedule(name, "sat-tue", "{from}-{to}")
+  period = between("2027-03-12 00:00", "2027-04-06 00:00")  // Three of the zones change clocks.
+  spans = working.spans_in(period)
+  for minute in period.start..period.end by 15 {
+    day = working.zone.rules.format("%a", moment_of(minute))
+    clock = working.zone.rules.format("%H:%M", moment_of(minute))
+    began_today = "Sat Sun Mon Tue".contains(day) and clock >= from and (clock < to or to <= from)
+    began_yesterday = "Sun Mon Tue Wed".contains(day) and to <= from and clock < to
+    expected = if began_today or began_yesterday { 1 } else { 0 }
+    expect spans.count(span => span.start <= minute < span.end) == expected
+  }
+}
