@@ -3,6 +3,8 @@ import json
 import time
 import ./calendar { Minute, Schedule, Span }
 
+pub const example_json: Str = embed "../examples/three-sites.json"
+
 // Reads a time in UTC, such as "2027-01-04 09:00", which was a Monday.
 pub fn utc(text: Str) -> Minute {
   moment = time.parse("{text.replace(" ", "T")}:00Z") else panic("not a time")

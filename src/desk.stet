@@ -1,0 +1,147 @@
+// The desk as its manager describes it, in a JSON file.
+import format { Flat }
+import json { Json }
+import time
+import ./calendar { Schedule }
+import ./ledger { Promise }
+
+// A length of time, written like 45m, 1h30m or 2d.
+pub data Length { minutes: Int } where minutes >= 0
+
+pub Length is Shown {
+  fn text(self) -> Text { "{@minutes}m" }
+}
+
+pub Length is FromText {
+  misfit = "must be a length of time in whole minutes, such as 45m, 1h30m or 2d"
+
+  fn read(text: Str) -> Length? {
+    micros = (try time.parse_duration(text)).micros()
+    minute = 1m.micros()
+    if micros >= 0 and micros % minute == 0 { Length { minutes: micros / minute } } else { none }
+  }
+}
+
+pub type PositiveLength = Length where it.minutes > 0, "must be at least a minute"
+pub type Count = Int where it >= 1, "must be at least 1"
+pub type Percent = F64 where 0.0 <= it <= 100.0, "must be from 0 to 100"
+pub type Positive = F64 where it > 0.0, "must be above 0"
+pub type Replies = F64 where it >= 1.0, "must be at least 1"
+pub type Name = Text where is_name(it), "can't be blank or have control characters"
+
+fn is_name(text: Str) -> Bool {
+  not text.is_blank() and not text.chars.any(char => char.is_unsafe_to_print())
+}
+
+pub type Team = desk | engineers
+
+// People who have the same hours and skills.
+pub data Shift {
+  name: Name,
+  team: Team,
+  people: Count,
+  skills: List<Name>,
+  schedule: Flat<Schedule>,
+}
+
+// Customers only write during their hours, and `answers_in` counts only those.
+pub data Region {
+  name: Name,
+  tickets_per_week: Positive,
+  answers_in: PositiveLength,
+  schedule: Flat<Schedule>,
+}
+
+pub data Priority {
+  name: Name,
+  share: Count = 1,
+  first_reply: PositiveLength,
+  next_reply: PositiveLength,
+  resolution: PositiveLength? = none,
+}
+
+pub fn Priority.promise(self) -> Promise {
+  Promise {
+    first_reply: @first_reply.minutes,
+    next_reply: @next_reply.minutes,
+    resolution: @resolution?.minutes,
+  }
+}
+
+// The tickets that need one skill. Replies and efforts are averages.
+pub data Topic {
+  skill: Name,
+  share: Count = 1,
+  replies: Replies,
+  reply_effort: PositiveLength,
+  escalation: Escalation? = none,
+  reopen_percent: Percent = 0.0,
+} where reopen_percent < 100.0, "reopen_percent must be below 100, or no ticket would ever end"
+
+pub data Escalation { percent: Percent, effort: PositiveLength }
+
+// What it takes to catch up on a case that someone else has worked on.
+pub data Rereading { base: Length, per_reply: Length }
+
+pub data Desk {
+  starts: time.Date,
+  shifts: List<Shift>,
+  regions: List<Region>,
+  priorities: List<Priority>,
+  topics: List<Topic>,
+  reopens_after: PositiveLength = Length { minutes: 16 * 60 },
+  rereading: Rereading,
+}
+
+pub Desk is Json
+
+pub data Invalid { message: Text }
+
+pub fn parse(source: [u8]) -> Desk {
+  desk = json.decode_strict<Desk>(source, accepts_non_finite: false) catch e {
+    fail Invalid { message: "{e}" }
+  }
+
+  check_names("shifts", desk.shifts.map(shift => shift.name))
+  check_names("regions", desk.regions.map(region => region.name))
+  check_names("priorities", desk.priorities.map(priority => priority.name))
+  check_names("topics", desk.topics.map(topic => topic.skill))
+  check_skills(desk)
+  desk
+}
+
+fn check_names(list: Str, names: [Name]) {
+  if names.is_empty() { fail Invalid { message: "\"{list}\" can't be empty" } }
+
+  var seen = Set<Text>()
+  for name in names {
+    if seen.has(name) { fail Invalid { message: "\"{list}\" has \"{name}\" twice" } }
+    seen.add(name)
+  }
+}
+
+// A ticket that nobody can take would wait forever, and a skill with no topic is likely a typo.
+fn check_skills(desk: Desk) {
+  for shift in desk.shifts {
+    for skill in shift.skills {
+      if not desk.topics.any(topic => topic.skill == skill) {
+        fail Invalid { message: "no topic needs the skill \"{skill}\" of shift \"{shift.name}\"" }
+      }
+    }
+  }
+
+  for topic in desk.topics {
+    if not desk.shifts.any(shift => shift.serves(:desk, topic.skill)) {
+      fail Invalid { message: "no desk shift has the skill \"{topic.skill}\"" }
+    }
+
+    escalates = topic.escalation is some(escalation) and escalation.percent > 0.0
+    if escalates and not desk.shifts.any(shift => shift.serves(:engineers, topic.skill)) {
+      fail Invalid { message: "\"{topic.skill}\" is escalated, but no engineers have that skill" }
+    }
+  }
+}
+
+pub fn Shift.serves(self, team: Team, skill: Str) -> Bool {
+  @team == team and @skills.any(known => known == skill)
+}

@@ -1,0 +1,56 @@
+import ./fixtures { example_json }
+
+// Why the example is refused once `from` has been replaced.
+fn refusal(from: Str, to: Str) -> Text {
+  _ = parse(example_json.replace(from, to)) catch e { return e.message }
+  "accepted"
+}
+
+test "the example is read" {
+  desk = parse(example_json)
+  expect desk.shifts.sum(shift => shift.people) == 14
+  expect desk.priorities[0].promise()
+    == Promise { first_reply: 60, next_reply: 240, resolution: 2880 }
+  expect desk.priorities[2].promise().resolution is none
+  expect desk.regions[1].schedule.value.minutes_per_week() == 45 * 60
+}
+
+test "a length is whole minutes" {
+  expect Length.read("1d2h3m") == Length { minutes: 1563 }
+  expect Length.read(each("", "15", "90s", "-5m", "soon")) is none
+}
+
+test "a wrong value is refused with its place" {
+  expect refusal("Europe/Dublin", "Dublin")
+    == `"shifts[1].zone": must be a time zone, such as Europe/Dublin`
+  expect refusal(`"people": 2`, `"people": 0`) == `"shifts[0].people": must be at least 1`
+  expect refusal(`"12m"`, `"0m"`) == `"topics[0].reply_effort": must be at least a minute`
+  expect refusal(`"percent": 20`, `"percent": 101`)
+    == `"topics[1].escalation.percent": must be from 0 to 100`
+  expect refusal(`"reopen_percent": 5`, `"reopen_percent": 100`).contains("must be below 100")
+}
+
+test "a misspelled field isn't ignored" {
+  expect refusal("reopen_percent", "reopen_pct").ends_with("Did you mean reopen_percent?")
+  expect refusal(`"people": 2`, `"people": 2, "lunch": "1h"`).contains("isn't allowed here")
+}
+
+test "names are distinct" {
+  expect refusal(`"Pune"`, `"Dublin"`) == `"shifts" has "Dublin" twice`
+}
+
+test "every ticket has someone who can take it" {
+  expect refusal(`"billing", "api", "database"`, `"billing", "api"`)
+    == `no desk shift has the skill "database"`
+  expect refusal(`["api", "database"]`, `["api"]`)
+    == `"database" is escalated, but no engineers have that skill`
+  expect refusal(`["api", "database"]`, `["apl", "database"]`)
+    == `no topic needs the skill "apl" of shift "Seattle"`
+}
+
+test "a damaged file is read or refused, without a panic" (position: u16, new_byte: u8?) {
+  var source = copy example_json.bytes
+  index = Int(position) % source.size
+  if new_byte is some(byte) { source[index] = byte } else { source.truncate(index) }
+  _ = parse(source) catch e { expect not e.message.is_empty() }
+}
