@@ -2,8 +2,11 @@
 import json
 import time
 import ./calendar { Minute, Schedule, Span }
+import ./desk { Desk }
 
 pub const example_json: Str = embed "../examples/three-sites.json"
+
+pub fn example_desk() -> Desk { desk.parse(example_json) }
 
 // Reads a time in UTC, such as "2027-01-04 09:00", which was a Monday.
 pub fn utc(text: Str) -> Minute {
