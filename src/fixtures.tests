@@ -3,6 +3,8 @@ import json
 import time
 import ./calendar { Minute, Schedule, Span }
 import ./desk { Desk }
+import ./ledger { Move }
+import ./workload { Script, Step }
 
 pub const example_json: Str = embed "../examples/three-sites.json"
 
@@ -19,4 +21,15 @@ pub fn between(start: Str, end: Str) -> Span { Span { start: utc(start), end: ut
 pub fn schedule(zone: Str, days: Str, hours: Str) -> Schedule {
   fields = json.object().put("zone", zone).put("days", days).put("hours", hours)
   json.decode<Schedule>(fields.finish())
+}
+
+// A ticket of the desk's first region, topic and priority.
+pub fn script(opened: Str, steps: [(Move, Int)]) -> Script {
+  Script {
+    opened: utc(opened),
+    region: 0,
+    topic: 0,
+    priority: 0,
+    steps: steps.map(((move, effort)) => Step { move, effort }),
+  }
 }

@@ -1,0 +1,122 @@
+// A ticket as it's played: who owns it, who has read it, and how far the work has come.
+import ./calendar { Minute, Span }
+import ./desk { Desk, Name, Rereading, Team }
+import ./ledger { Ledger }
+import ./staff { Person, PersonId }
+import ./workload { Script, Step }
+
+// An unbroken spell of one person's work, of which the first `rereading` minutes were catching up.
+pub data Sitting { person: PersonId, span: Span, rereading: Int }
+
+pub type Ticket {
+  pub readonly script: Script,
+  pub readonly skill: Name,
+  pub readonly ledger: Ledger,
+  pub readonly sittings: List<Sitting> = [],
+  pub readonly handovers: Int = 0,
+  desk_owner: PersonId? = none,
+  engineer: PersonId? = none,
+  rereading: Rereading,
+  // How much of the case each person knows, in the minutes that it would take to read that much.
+  known: Map<PersonId, Int> = Map(),
+  effort_spent: Int = 0,  // On the current step.
+}
+  // There's no way around the rule on `hand_to`.
+  claim every method except [hand_to] {
+    @desk_owner == old @desk_owner and @engineer == old @engineer
+  }
+  // Nothing that's done to a ticket turns its clock back, forgives a late reply or eases a promise.
+  claim every method {
+    @ledger.promise_clock >= old @ledger.promise_clock
+      and @ledger.late_replies >= old @ledger.late_replies
+      and @ledger.opened == old @ledger.opened
+      and @ledger.promise == old @ledger.promise
+  }
+
+pub fn Ticket.new(desk: Desk, script: Script) -> Ticket {
+  Ticket {
+    script,
+    skill: desk.topics[script.topic].skill,
+    ledger: Ledger(desk.priorities[script.priority].promise(), script.opened),
+    rereading: desk.rereading,
+  }
+}
+
+pub fn Ticket.is_resolved(self) -> Bool { @ledger.turns.size == @script.steps.size }
+
+// The step that an unresolved ticket is waiting for.
+pub fn Ticket.step(self) -> Step { @script.steps[@ledger.turns.size] }
+
+// The team that has to make the next move, or none if the customer has to.
+pub fn Ticket.team(self) -> Team? {
+  match @step().move.party {
+    :customer => none
+    :desk => :desk
+    :engineers => :engineers
+  }
+}
+
+// Its owner in the team that has to make the next move.
+pub fn Ticket.owner(self) -> PersonId? {
+  match try @team() {
+    :desk => @desk_owner
+    :engineers => @engineer
+  }
+}
+
+pub fn Ticket.can_go_to(self, person: Person, now: Minute) -> Bool {
+  person.is_on_shift(now) and @team() is some(team) and person.is_qualified(team, @skill)
+}
+
+pub fn Ticket.hand_to(edit self, person: Person, now: Minute) {
+  proved require person.workday.start <= now < person.workday.end
+  proved require person.skills.has(@skill) and @team() == person.team
+  claim @owner() == person.id
+
+  // The promise clock, and so the time that the reply is due, are as they were.
+  claim identical(@ledger, old @ledger)
+
+  if @owner() is some(previous) and previous != person.id { @handovers += 1 }
+  match person.team {
+    :desk => @desk_owner = person.id
+    :engineers => @engineer = person.id
+  }
+}
+
+// The minutes that this person has to read before they can work. Nobody rereads a new ticket.
+pub fn Ticket.unread(self, person: PersonId) -> Int {
+  if @sittings.is_empty() { 0 } else { @reading_time() - (@known.get(person) else 0) }
+}
+
+fn Ticket.reading_time(self) -> Int {
+  @rereading.base.minutes + @rereading.per_reply.minutes * @ledger.replies
+}
+
+pub fn Ticket.minutes_to_finish(self, person: PersonId) -> Int {
+  @unread(person) + @step().effort - @effort_spent
+}
+
+// The owner catches up and then works, and makes the move if that's enough. Neither reading nor
+// work is ever lost, so even a case that takes longer than a shift to read comes to an end.
+pub fn Ticket.work(edit self, span: Span) {
+  person = @owner() else panic("a ticket is handed to someone before they work on it")
+  if span.minutes() > @minutes_to_finish(person) { panic("a sitting ends with its step") }
+
+  unread = @unread(person)
+  rereading = min(unread, span.minutes())
+  @sittings.push(Sitting { person, span, rereading })
+  @effort_spent += span.minutes() - rereading
+  if @effort_spent == @step().effort {
+    @ledger.record(@step().move, span.end)
+    @effort_spent = 0
+  }
+
+  // This comes after the move, since nobody has to read their own reply.
+  @known[person] = @reading_time() - (unread - rereading)
+}
+
+pub fn Ticket.hear_from_customer(edit self, now: Minute) {
+  require @team() is none
+
+  @ledger.record(@step().move, now)
+}
