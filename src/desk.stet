@@ -80,6 +80,15 @@ pub data Topic {
 
 pub data Escalation { percent: Percent, effort: PositiveLength }
 
+// The average work that's left before the customer hears back, once this team has the ticket.
+pub fn Topic.usual_work(self, team: Team) -> Int {
+  if team == :engineers and @escalation is some(escalation) {
+    escalation.effort.minutes + @reply_effort.minutes
+  } else {
+    @reply_effort.minutes
+  }
+}
+
 // What it takes to catch up on a case that someone else has worked on.
 pub data Rereading { base: Length, per_reply: Length }
 

@@ -33,3 +33,29 @@ pub fn script(opened: Str, steps: [(Move, Int)]) -> Script {
     steps: steps.map(((move, effort)) => Step { move, effort }),
   }
 }
+
+// A desk that's small enough to work out by hand. Every day, East works from 00:00 to 08:00 UTC,
+// West from 08:00 to 16:00 and the engineer from 16:00 to 24:00.
+pub const small_json = """
+  \{"starts": "2027-02-01",
+   "shifts": [
+    \{"name": "East", "team": "desk", "people": 1, "skills": ["api"],
+     "zone": "Asia/Tokyo", "days": "mon-sun", "hours": "09:00-17:00"},
+    \{"name": "West", "team": "desk", "people": 1, "skills": ["api"],
+     "zone": "UTC", "days": "mon-sun", "hours": "08:00-16:00"},
+    \{"name": "Lab", "team": "engineers", "people": 1, "skills": ["api"],
+     "zone": "UTC", "days": "mon-sun", "hours": "16:00-24:00"}],
+   "regions": [\{"name": "Europe", "tickets_per_week": 7, "answers_in": "1h",
+     "zone": "Europe/Berlin", "days": "mon-fri", "hours": "08:00-17:00"}],
+   "priorities": [\{"name": "normal", "first_reply": "1h", "next_reply": "4h", "resolution": "12h"}],
+   "topics": [\{"skill": "api", "replies": 3, "reply_effort": "20m"}],
+   "rereading": \{"base": "10m", "per_reply": "5m"}}
+  """
+
+pub fn small_desk() -> Desk { desk.parse(small_json) }
+pub fn february() -> Span { between("2027-02-01 00:00", "2027-03-01 00:00") }
+
+// On the small desk, East replies at 07:50, and has gone home when the customer answers at 08:50.
+pub fn two_replies() -> Script {
+  script("2027-02-01 07:30", [(:reply, 20), (:answer, 60), (:reply, 20)])
+}

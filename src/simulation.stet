@@ -1,0 +1,176 @@
+// Plays tickets under one policy, jumping from each minute when something happens to the next.
+import ./calendar { Minute, Span }
+import ./desk { Desk, Team }
+import ./policy { Policy }
+import ./staff { Person, PersonId }
+import ./ticket { Ticket }
+import ./workload { Script }
+
+// A position in the list of tickets.
+type TicketId = Int
+
+type Job { ticket: TicketId, since: Minute, done_at: Minute }
+type Worker { person: Person, job: Job? = none, free_since: Minute }
+
+fn Worker.is_free(self, now: Minute) -> Bool { @job is none and @person.is_on_shift(now) }
+
+fn Worker.next_event(self, now: Minute) -> Minute {
+  workday = @person.workday
+  if now < workday.start { return workday.start }
+  if @job is some(job) { min(job.done_at, workday.end) } else { workday.end }
+}
+
+type Route = owner(PersonId) | anyone(team: Team, topic: Int)
+
+// The tickets that the same people may take, by when their replies are due.
+type Queue { takers: List<PersonId>, waiting: Heap<(Minute, TicketId)> = Heap() }
+
+fn is_earlier(a: (Minute, TicketId), b: (Minute, TicketId)) -> Bool { a < b }
+
+type Simulation {
+  desk: Desk,
+  policy: Policy,
+  now: Minute,
+  tickets: List<Ticket>,
+  unresolved: Int,
+  workers: List<Worker>,
+  queues: Map<Route, Queue> = Map(),
+  incoming: Heap<(Minute, TicketId)> = Heap(),  // When customers will next write.
+}
+
+// Plays until every ticket is resolved, since stopping sooner would leave out the slowest ones.
+pub fn play(desk: Desk, policy: Policy, period: Span, scripts: [Script]) -> List<Ticket> {
+  var simulation = Simulation {
+    desk,
+    policy,
+    now: period.start,
+    tickets: scripts.map(script => Ticket(desk, script)),
+    unresolved: scripts.size,
+    workers: staff.hire(desk, period.start)
+      .map(person => Worker { person, free_since: period.start }),
+  }
+
+  for id, script in scripts { simulation.incoming.push((script.opened, id), is_earlier) }
+  while simulation.unresolved > 0 {
+    simulation.now = simulation.next_event()
+    simulation.update_workers()
+    simulation.hear_from_customers()
+    while simulation.most_urgent_route() is some(route) { simulation.start_job(route) }
+  }
+
+  take simulation.tickets
+}
+
+fn Simulation.next_event(self) -> Minute {
+  var next = if @incoming.peek() is some((at, _)) { at } else { Int.max_value() }
+  for worker in @workers { next = min(next, worker.next_event(@now)) }
+  next
+}
+
+// Ends the jobs and the workdays that end now.
+fn Simulation.update_workers(edit self) {
+  for id in 0..@workers.size {
+    edit person = @workers[id].person
+    is_day_over = person.workday.end == @now
+    if is_day_over {
+      person.workday = @desk.shifts[person.shift].schedule.value.next_span(@now)
+    }
+
+    // With round-the-clock hours, the next workday has already begun.
+    goes_home = is_day_over and not person.is_on_shift(@now)
+    if @workers[id].job is some(job) and (goes_home or job.done_at == @now) { @stop_job(id, job) }
+    if goes_home { @reconsider_queue(id) }
+  }
+}
+
+fn Simulation.stop_job(edit self, id: PersonId, job: Job) {
+  @workers[id].job = none
+  @workers[id].free_since = @now
+  @tickets[job.ticket].work(Span { start: job.since, end: @now })
+  @pass_on(job.ticket)
+}
+
+// Asks the policy again about each ticket that's waiting for this owner.
+fn Simulation.reconsider_queue(edit self, owner: PersonId) {
+  edit queue = @queues.get(:owner(owner)) else return
+  waiting = replace(edit queue.waiting, Heap())
+  for (_, id) in waiting.unordered() { @pass_on(id) }
+}
+
+fn Simulation.hear_from_customers(edit self) {
+  while @incoming.peek() is some((at, id)) and at == @now {
+    @incoming.pop(is_earlier)
+
+    // A new ticket is the desk's from the start.
+    if @tickets[id].team() is none { @tickets[id].hear_from_customer(@now) }
+    @pass_on(id)
+  }
+}
+
+// Leaves a ticket where whoever has to make its next move will find it.
+fn Simulation.pass_on(edit self, id: TicketId) {
+  ticket = @tickets[id]
+  if ticket.is_resolved() {
+    @unresolved -= 1
+  } else if ticket.team() is some(team) {
+    route = @route_for(ticket, team)
+    if not @queues.has(route) { @queues[route] = Queue { takers: @takers(route) } }
+    edit queue = @queues.get(route) else panic("the queue was just made")
+    queue.waiting.push((ticket.ledger.reply_due(), id), is_earlier)
+  } else {
+    hours = @desk.regions[ticket.script.region].schedule.value
+    @incoming.push((hours.after_working(@now, ticket.step().effort), id), is_earlier)
+  }
+}
+
+fn Simulation.route_for(self, ticket: Ticket, team: Team) -> Route {
+  if ticket.owner() is some(owner) {
+    // A real desk can't know how long this step will take, so the policy only gets the average.
+    start_by = ticket.ledger.reply_due() - @desk.topics[ticket.script.topic].usual_work(team)
+    if @policy.waits_for(@workers[owner].person, @now, start_by) { return :owner(owner) }
+  }
+
+  :anyone(team, ticket.script.topic)
+}
+
+fn Simulation.takers(self, route: Route) -> List<PersonId> {
+  match route {
+    :owner(id) => [id]
+    :anyone(team, topic) => @workers
+      .filter(worker => worker.person.is_qualified(team, @desk.topics[topic].skill))
+      .map(worker => worker.person.id)
+  }
+}
+
+// The queue with the ticket that's due soonest, of those that someone is free to take.
+fn Simulation.most_urgent_route(self) -> Route? {
+  var best: Route? = none, soonest = (Int.max_value(), 0)
+  for route, queue in @queues {
+    first = queue.waiting.peek() else continue
+    if is_earlier(first, soonest) and queue.takers.any(id => @workers[id].is_free(@now)) {
+      best = route
+      soonest = first
+    }
+  }
+
+  best
+}
+
+fn Simulation.start_job(edit self, route: Route) {
+  edit queue = @queues.get(route) else panic("the route has a queue")
+  (_, id) = queue.waiting.pop(is_earlier) else panic("the queue has a ticket")
+  edit ticket = @tickets[id]
+  taker = best_taker(@workers, queue.takers, ticket, @now) else panic("the queue has a free taker")
+  edit worker = @workers[taker]
+  ticket.hand_to(worker.person, @now)
+  worker.job = Job { ticket: id, since: @now, done_at: @now + ticket.minutes_to_finish(taker) }
+}
+
+// Prefers the owner, then whoever has least to reread, and then whoever has been free longest.
+fn best_taker(workers: [Worker], takers: [PersonId], ticket: Ticket, now: Minute) -> PersonId? {
+  claim if result is some(taker) { ticket.can_go_to(workers[taker].person, now) }
+
+  takers
+    .filter(id => workers[id].job is none and ticket.can_go_to(workers[id].person, now))
+    .min_by(id => (ticket.owner() != id, ticket.unread(id), workers[id].free_since))
+}

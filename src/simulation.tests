@@ -1,0 +1,73 @@
+import ./desk { Length }
+import ./fixtures { february, script, small_desk, two_replies, utc }
+
+fn resolved_at(desk: Desk, policy: Policy, scripts: [Script]) -> List<Minute> {
+  play(desk, policy, february(), scripts).map(ticket => ticket.ledger.last_move)
+}
+
+test "one owner loses a night, where a handover loses only the rereading" {
+  expect resolved_at(small_desk(), :one_owner, [two_replies()]) == [utc("2027-02-02 00:20")]
+  expect resolved_at(small_desk(), :follow_the_sun, [two_replies()]) == [utc("2027-02-01 09:25")]
+}
+
+test "a ticket is rescued only if its owner would be too late" {
+  var patient = small_desk()
+  patient.priorities[0].next_reply = Length { minutes: 15 * 60 + 30 }
+  expect resolved_at(patient, :rescue, [two_replies()]) == [utc("2027-02-02 00:20")]
+  patient.priorities[0].next_reply = Length { minutes: 15 * 60 + 29 }
+  expect resolved_at(patient, :rescue, [two_replies()]) == [utc("2027-02-01 09:25")]
+}
+
+test "only a shared queue takes a ticket from an owner who is busy" {
+  var pair = small_desk()
+  pair.shifts[1].people = 2
+  scripts = [
+    script("2027-02-01 09:00", [(:reply, 10), (:answer, 50), (:reply, 10)]),
+    script("2027-02-01 09:05", [(:reply, 10)]),
+    script("2027-02-01 09:30", [(:reply, 120)]),
+  ]
+
+  expect resolved_at(pair, :follow_the_sun, scripts)[0] == utc("2027-02-01 11:40")
+  expect resolved_at(pair, :shared_queue, scripts)[0] == utc("2027-02-01 10:25")
+}
+
+test "work that's unfinished at the end of a shift waits, or is handed on" {
+  late = script("2027-02-01 07:50", [(:reply, 30)])
+  expect resolved_at(small_desk(), :one_owner, [late]) == [utc("2027-02-02 00:20")]
+  expect resolved_at(small_desk(), :follow_the_sun, [late]) == [utc("2027-02-01 08:30")]
+}
+
+test "a ticket waits if those on shift lack its skill" {
+  var unskilled = small_desk()
+  unskilled.shifts[1].skills.clear()
+  expect resolved_at(unskilled, each(Policy.all), [two_replies()]) == [utc("2027-02-02 00:20")]
+}
+
+test "the reply that's due first is written first" {
+  scripts = [
+    script("2027-02-01 09:00", [(:reply, 10), (:answer, 5), (:reply, 10)]),
+    script("2027-02-01 09:10", [(:reply, 30)]),
+    script("2027-02-01 09:20", [(:reply, 10)]),
+  ]
+
+  expect resolved_at(small_desk(), :one_owner, scripts)
+    == [utc("2027-02-01 10:00"), utc("2027-02-01 09:40"), utc("2027-02-01 09:50")]
+}
+
+test "the waits of an escalated and reopened ticket go to the right parties" {
+  long = script("2027-02-01 15:00", [
+    (:escalate, 20),
+    (:investigate, 110),
+    (:reply, 20),
+    (:reopen, 40),
+    (:reply, 20),
+  ])
+
+  ledger = play(small_desk(), :one_owner, february(), [long])[0].ledger
+  expect ledger.with_desk == 20 + 14 * 60 + 20 + 20
+  expect ledger.with_engineers == 40 + 10 + 110
+  expect ledger.with_customer == 40
+  expect ledger.late_replies == 1 and ledger.is_resolution_late()
+}
+
+expect play(small_desk(), :one_owner, february(), []).is_empty()
