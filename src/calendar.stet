@@ -156,6 +156,10 @@ pub fn Schedule.minutes_in(self, period: Span) -> Int {
   @spans_in(period).sum(span => span.minutes())
 }
 
+pub fn Schedule.minutes_shared(self, other: Schedule, period: Span) -> Int {
+  @spans_in(period).sum(span => other.minutes_in(span))
+}
+
 // When something that takes this many working minutes is done, if it can start at `from`.
 pub fn Schedule.after_working(self, from: Minute, minutes: Int) -> Minute {
   require minutes > 0

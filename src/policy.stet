@@ -1,9 +1,11 @@
-// The ownership policies, which differ in when a ticket waits for its owner.
-import ./calendar { Minute }
+// The ownership policies, which differ in who gets a ticket first and when it waits for its owner.
+import ./calendar { Minute, Span }
+import ./desk { Desk, Region }
 import ./staff { Person }
 
 pub table Policy | title: Str       | meaning: Str {
   one_owner      | "one-owner"      | "whoever takes a ticket keeps it"
+  local_owner    | "local-owner"    | "one owner, from a shift that shares the customer's hours"
   rescue         | "rescue"         | "handed on if its owner won't be back in time for the promise"
   follow_the_sun | "follow-the-sun" | "handed on whenever its owner is off shift"
   shared_queue   | "shared-queue"   | "never waits for its owner if someone else is free"
@@ -17,9 +19,23 @@ pub Policy is Shown {
 // when work has to start for a reply of the usual length to be on time.
 pub fn Policy.waits_for(self, owner: Person, now: Minute, start_by: Minute) -> Bool {
   match self {
-    :one_owner => true
+    :one_owner | :local_owner => true
     :rescue => owner.is_on_shift(now) or owner.workday.start <= start_by
     :follow_the_sun => owner.is_on_shift(now)
     :shared_queue => false
   }
+}
+
+// The desk shifts with this skill that share at least half as much of the region's hours as the
+// best of them does. If none shares any, that's all of them.
+pub fn local_shifts(desk: Desk, region: Region, skill: Str, period: Span) -> List<Int> {
+  var overlaps = Map<Int, Int>()
+  for index, shift in desk.shifts {
+    if shift.serves(:desk, skill) {
+      overlaps[index] = shift.schedule.value.minutes_shared(region.schedule.value, period)
+    }
+  }
+
+  most = overlaps.values().max() else panic("some desk shift has each topic's skill")
+  overlaps.filter((_, minutes) => 2 * minutes >= most).keys()
 }

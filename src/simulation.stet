@@ -1,7 +1,7 @@
 // Plays tickets under one policy, jumping from each minute when something happens to the next.
 import ./calendar { Minute, Span }
 import ./desk { Desk, Team }
-import ./policy { Policy }
+import ./policy { Policy, local_shifts }
 import ./staff { Person, PersonId }
 import ./ticket { Ticket }
 import ./workload { Script }
@@ -20,7 +20,7 @@ fn Worker.next_event(self, now: Minute) -> Minute {
   if @job is some(job) { min(job.done_at, workday.end) } else { workday.end }
 }
 
-type Route = owner(PersonId) | anyone(team: Team, topic: Int)
+type Route = owner(PersonId) | anyone(team: Team, topic: Int) | local(region: Int, topic: Int)
 
 // The tickets that the same people may take, by when their replies are due.
 type Queue { takers: List<PersonId>, waiting: Heap<(Minute, TicketId)> = Heap() }
@@ -30,6 +30,7 @@ fn is_earlier(a: (Minute, TicketId), b: (Minute, TicketId)) -> Bool { a < b }
 type Simulation {
   desk: Desk,
   policy: Policy,
+  period: Span,
   now: Minute,
   tickets: List<Ticket>,
   unresolved: Int,
@@ -43,6 +44,7 @@ pub fn play(desk: Desk, policy: Policy, period: Span, scripts: [Script]) -> List
   var simulation = Simulation {
     desk,
     policy,
+    period,
     now: period.start,
     tickets: scripts.map(script => Ticket(desk, script)),
     unresolved: scripts.size,
@@ -130,16 +132,28 @@ fn Simulation.route_for(self, ticket: Ticket, team: Team) -> Route {
     if @policy.waits_for(@workers[owner].person, @now, start_by) { return :owner(owner) }
   }
 
-  :anyone(team, ticket.script.topic)
+  if @policy == :local_owner and team == :desk {
+    :local(ticket.script.region, ticket.script.topic)
+  } else {
+    :anyone(team, ticket.script.topic)
+  }
 }
 
 fn Simulation.takers(self, route: Route) -> List<PersonId> {
   match route {
     :owner(id) => [id]
-    :anyone(team, topic) => @workers
-      .filter(worker => worker.person.is_qualified(team, @desk.topics[topic].skill))
-      .map(worker => worker.person.id)
+    :anyone(team, topic) => @qualified(team, topic)
+    :local(region, topic) => {
+      shifts = local_shifts(@desk, @desk.regions[region], @desk.topics[topic].skill, @period)
+      @qualified(:desk, topic).filter(id => shifts.has(@workers[id].person.shift))
+    }
   }
+}
+
+fn Simulation.qualified(self, team: Team, topic: Int) -> List<PersonId> {
+  @workers
+    .filter(worker => worker.person.is_qualified(team, @desk.topics[topic].skill))
+    .map(worker => worker.person.id)
 }
 
 // The queue with the ticket that's due soonest, of those that someone is free to take.

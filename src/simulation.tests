@@ -10,6 +10,11 @@ test "one owner loses a night, where a handover loses only the rereading" {
   expect resolved_at(small_desk(), :follow_the_sun, [two_replies()]) == [utc("2027-02-01 09:25")]
 }
 
+test "a local owner is waited for, though someone far away is at work" {
+  // East shares one of the customer's hours, and West eight.
+  expect resolved_at(small_desk(), :local_owner, [two_replies()]) == [utc("2027-02-01 09:40")]
+}
+
 test "a ticket is rescued only if its owner would be too late" {
   var patient = small_desk()
   patient.priorities[0].next_reply = Length { minutes: 15 * 60 + 30 }

@@ -1,0 +1,21 @@
+import format { Flat }
+import ./fixtures { example_desk, february, schedule }
+
+fn locals(region: Region, skill: Str) -> Text {
+  example = example_desk()
+  local_shifts(example, region, skill, february()).map(at => "{example.shifts[at].name}").join(" ")
+}
+
+test "the local shifts are the nearest that have the skill" {
+  regions = example_desk().regions
+  expect regions.map(region => locals(region, "api")) == ["Sydney", "Dublin", "Denver"]
+  expect locals(regions[0], "database") == "Dublin"
+}
+
+test "a region between two shifts has both, and one that meets none has all" {
+  var region = copy example_desk().regions[0]
+  region.schedule = Flat(schedule("America/Sao_Paulo", "mon-fri", "09:00-17:00"))
+  expect locals(region, "api") == "Dublin Denver"
+  region.schedule = Flat(schedule("UTC", "sat", "09:00-17:00"))
+  expect locals(region, "api") == "Sydney Dublin Denver"
+}
