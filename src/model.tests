@@ -1,0 +1,296 @@
+// Checks the simulation against a slow model that lives through every minute. The model calls none
+// of the program's code.
+import format { Flat }
+import random { Rng }
+import ./calendar { Schedule }
+import ./desk { Desk, Escalation, Length, Name, Priority, Region, Rereading, Shift, Team, Topic }
+import ./fixtures { between, schedule, small_desk }
+import ./ledger { Move }
+import ./policy { Policy }
+import ./simulation
+import ./ticket { Ticket }
+import ./workload { Script, Step }
+
+const day = 24 * 60
+const monday = 20_850 * day  // 2027-02-01
+const skills: List<Name> = ["api", "billing"]
+const promises = [(30, 90, 600), (240, 1200, 3000)]  // The first reply, the next, and resolution.
+const usual_reply = 20
+const usual_investigation = 120
+
+// In UTC, on the first `days` days of the week.
+type Hours { from: Int, length: Int, days: Int }
+
+fn Hours.has(self, minute: Int) -> Bool {
+  since_monday = (minute - monday - @from * 60).floor_mod(7 * day)
+  since_monday / day < @days and since_monday % day < @length * 60
+}
+
+type Agent { team: Team, topics: List<Int>, hours: Hours }
+type World { agents: List<Agent>, regions: List<Hours>, base: Int, per_reply: Int }
+
+type Outcome {
+  customer: Int = 0,
+  desk: Int = 0,
+  engineers: Int = 0,
+  late_replies: Int = 0,
+  is_resolution_late: Bool = false,
+  handovers: Int = 0,
+  rereading: Int = 0,
+  worked: List<(Int, Int)> = [],  // Each minute of work, and who did it.
+}
+
+type Case {
+  script: Script,
+  outcome: Outcome = Outcome {},
+  at: Int = 0,
+  progress: Int = 0,
+  replies: Int = 0,
+  clock: Int = 0,
+  owners: Map<Team, Int> = Map(),
+  holder: Int? = none,
+  is_released: Bool = false,
+  unread: List<Int>,  // For each agent.
+}
+
+fn Case.is_open(self, now: Int) -> Bool { @script.opened <= now and @at < @script.steps.size }
+
+fn Case.team(self) -> Team? {
+  match @script.steps[@at].move {
+    :reply | :escalate => :desk
+    :investigate => :engineers
+    :answer | :reopen => none
+  }
+}
+
+fn Case.owner(self) -> Int? { @owners.get(try @team()) }
+
+fn Case.time_left(self) -> Int {
+  (first, next, _) = promises[@script.priority]
+  allowed = if @replies == 0 { first } else { next }
+  allowed - @clock
+}
+
+fn World.releases(self, policy: Policy, case: Case, now: Int) -> Bool {
+  owner = case.owner() else return false
+  hours = @agents[owner].hours
+  match policy {
+    :one_owner | :local_owner => false
+    :shared_queue => true
+    :follow_the_sun => not hours.has(now)
+    :rescue => {
+      var back = now
+      while not hours.has(back) { back += 60 - back % 60 }
+      work = usual_reply + if case.team() == :engineers { usual_investigation } else { 0 }
+      back > now and back - now + work > case.time_left()
+    }
+  }
+}
+
+fn World.is_local(self, agent: Agent, script: Script) -> Bool {
+  customer = @regions[script.region]
+  @agents
+    .filter(other => other.team == :desk and other.topics.has(script.topic))
+    .all(other => 2 * hours_shared(agent.hours, customer) >= hours_shared(other.hours, customer))
+}
+
+fn hours_shared(a: Hours, b: Hours) -> Int {
+  List.filled_by(7 * 24, hour => hour * 60).count(minute => a.has(minute) and b.has(minute))
+}
+
+fn World.may_take(self, policy: Policy, id: Int, case: Case, now: Int) -> Bool {
+  agent = @agents[id]
+  is_able =
+    agent.hours.has(now) and case.team() == agent.team and agent.topics.has(case.script.topic)
+  if not is_able { return false }
+  if case.owner() is some(owner) { return owner == id or case.is_released }
+  policy != :local_owner or agent.team == :engineers or @is_local(agent, case.script)
+}
+
+// The minute that begins at `now` passes for one ticket.
+fn Case.live(edit self, world: World, now: Int) {
+  if @team() is some(team) {
+    if team == :desk { @outcome.desk += 1 } else { @outcome.engineers += 1 }
+    @clock += 1
+    @outcome.is_resolution_late = @outcome.desk + @outcome.engineers > promises[@script.priority].2
+  } else {
+    @outcome.customer += 1
+    if world.regions[@script.region].has(now) { @progress += 1 }
+  }
+
+  if @holder is some(id) {
+    if @outcome.worked.is_empty() { @give_others_to_read(world.base) }
+    @outcome.worked.push((now, id))
+    if @unread[id] == 0 {
+      @progress += 1
+    } else {
+      @unread[id] -= 1
+      @outcome.rereading += 1
+    }
+  }
+
+  step = @script.steps[@at]
+  if @progress < step.effort { return }
+  if step.move == :reply {
+    if @time_left() < 0 { @outcome.late_replies += 1 }
+    @give_others_to_read(world.per_reply)
+    @replies += 1
+    @clock = 0
+  }
+
+  @at += 1
+  @progress = 0
+  @holder = none
+}
+
+fn Case.give_others_to_read(edit self, minutes: Int) {
+  for id in 0..@unread.size {
+    if @holder != id { @unread[id] += minutes }
+  }
+}
+
+fn World.play(self, policy: Policy, scripts: [Script]) -> List<Outcome> {
+  var cases = scripts.map(script => Case { script, unread: List.filled(@agents.size, 0) })
+  var last_worked = List.filled(@agents.size, 0), now = monday
+  agent_ids = List.filled_by(@agents.size, id => Int(id))
+  while cases.any(case => case.at < case.script.steps.size) {
+    var waiting = List<Int>()
+    for index, edit case in cases {
+      if case.holder is some(id) and not @agents[id].hours.has(now) { case.holder = none }
+      if case.is_open(now) and case.team() is not none and case.holder is none {
+        if @releases(policy, case, now) { case.is_released = true }
+        waiting.push(index)
+      }
+    }
+
+    for index in waiting.sorted_by(at => cases[at].time_left()) {
+      able = agent_ids.filter(id => {
+        cases.all(case => case.holder != id) and @may_take(policy, id, cases[index], now)
+      })
+
+      edit case = cases[index]
+      taker =
+        able.min_by(id => (case.owner() != id, case.unread[id], last_worked[id])) else continue
+      if case.owner() is some(owner) and owner != taker { case.outcome.handovers += 1 }
+      case.owners[@agents[taker].team] = taker
+      case.holder = taker
+      case.is_released = false
+    }
+
+    for edit case in cases {
+      if case.holder is some(id) { last_worked[id] = now }
+      if case.is_open(now) { case.live(self, now) }
+    }
+
+    now += 1
+  }
+
+  cases.map(case => case.outcome)
+}
+
+fn draw_hours(edit rng: Rng) -> Hours {
+  Hours { from: rng.below(24), length: [4, 8, 8, 12, 24][rng.below(5)], days: rng.between(5, 7) }
+}
+
+fn draw_world(edit rng: Rng) -> World {
+  var agents = List<Agent>()
+  for team in Team.all {
+    agents.push(Agent { team, topics: [0, 1], hours: draw_hours(edit rng) })
+    for _ in 0..rng.below(4) {
+      topic_count = rng.between(1, 2)
+      topics = rng.sample([0, 1], topic_count)
+      agents.push(Agent { team, topics, hours: draw_hours(edit rng) })
+    }
+  }
+
+  rng.shuffle(edit agents)
+  World {
+    agents,
+    regions: [draw_hours(edit rng), draw_hours(edit rng)],
+    base: [0, 7, 30, 600][rng.below(4)],  // The last is longer than most shifts.
+    per_reply: [0, 3, 30][rng.below(3)],
+  }
+}
+
+// With a coarse `grain`, many things happen in the same minute.
+fn draw_script(edit rng: Rng, grain: Int) -> Script {
+  var moves = List<Move>()
+  for round in 0..rng.between(1, 4) {
+    if round > 0 {
+      moves.push(if rng.chance(0.2) { :reopen } else { :answer })
+    }
+
+    if rng.chance(0.3) { moves.extend([:escalate, :investigate]) }
+    moves.push(:reply)
+  }
+
+  Script {
+    opened: monday + 3 * day + grain * rng.below(day / grain),
+    region: rng.below(2),
+    topic: rng.below(2),
+    priority: rng.below(2),
+    steps: moves.map(move => Step { move, effort: grain * rng.between(1, 120 / grain) }),
+  }
+}
+
+fn Hours.schedule(self) -> Flat<Schedule> {
+  clock = "{@from.zero_pad(2)}:00-{((@from + @length) % 24).zero_pad(2)}:00"
+  Flat(schedule("UTC", ["mon-fri", "mon-sat", "mon-sun"][@days - 5], clock))
+}
+
+fn length(minutes: Int) -> Length { Length { minutes } }
+
+fn World.desk(self) -> Desk {
+  Desk {
+    ..small_desk(),
+    shifts: @agents.map(agent => Shift {
+      name: "shift",
+      team: agent.team,
+      people: 1,
+      skills: agent.topics.map(topic => skills[topic]),
+      schedule: agent.hours.schedule(),
+    }),
+    regions: @regions.map(hours => Region {
+      ..small_desk().regions[0],
+      schedule: hours.schedule(),
+    }),
+    priorities: promises.map(((first, next, resolution)) => Priority {
+      name: "priority",
+      first_reply: length(first),
+      next_reply: length(next),
+      resolution: length(resolution),
+    }),
+    topics: skills.map(skill => Topic {
+      skill,
+      replies: 1.0,
+      reply_effort: length(usual_reply),
+      escalation: Escalation { percent: 30.0, effort: length(usual_investigation) },
+    }),
+    rereading: Rereading { base: length(@base), per_reply: length(@per_reply) },
+  }
+}
+
+fn outcome_of(played: Ticket) -> Outcome {
+  Outcome {
+    customer: played.ledger.with_customer,
+    desk: played.ledger.with_desk,
+    engineers: played.ledger.with_engineers,
+    late_replies: played.ledger.late_replies,
+    is_resolution_late: played.ledger.is_resolution_late(),
+    handovers: played.handovers,
+    rereading: played.sittings.sum(sitting => sitting.rereading),
+    worked: played.sittings.flat_map(sitting => {
+      List.filled_by(sitting.span.minutes(), later => (sitting.span.start + later, sitting.person))
+    }),
+  }
+}
+
+test "the same people work the same minutes as in the model" (seed: Int, policy: Policy) {
+  var rng = random.new(seed)
+  world = draw_world(edit rng)
+  grain = [1, 30][rng.below(2)]
+  scripts = List.filled_by(rng.between(1, 10), _ => draw_script(edit rng, grain))
+  week = between("2027-02-01 00:00", "2027-02-08 00:00")
+  played = simulation.play(world.desk(), policy, week, scripts)
+  expect played.map(outcome_of) == world.play(policy, scripts)
+}
