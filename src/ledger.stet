@@ -122,3 +122,4 @@ pub fn Ledger.is_resolution_late(self) -> Bool {
 }
 
 pub fn Ledger.life(self) -> Span { Span { start: @opened, end: @last_move } }
+pub fn Ledger.count(self, move: Move) -> Int { @turns.count(turn => turn.move == move) }

@@ -120,3 +120,5 @@ pub fn Ticket.hear_from_customer(edit self, now: Minute) {
 
   @ledger.record(@step().move, now)
 }
+
+pub fn Ticket.minutes_reread(self) -> Int { @sittings.sum(sitting => sitting.rereading) }

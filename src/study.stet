@@ -1,0 +1,105 @@
+// Plays several runs under every policy, and adds up what happened.
+import cores
+import ./calendar { Span }
+import ./desk { Desk }
+import ./policy { Policy }
+import ./simulation
+import ./staff
+import ./ticket { Ticket }
+import ./workload
+
+// Tickets are opened during the period, though they may be resolved after it.
+pub data Study { desk: Desk, period: Span, seed: Int }
+
+pub fn Study.new(desk: Desk, months: Int, seed: Int) -> Study {
+  Study { desk, period: calendar.months_from(desk.starts, months), seed }
+}
+
+// Runs are numbered from 1.
+pub fn Study.play(self, policy: Policy, run: Int) -> List<Ticket> {
+  simulation.play(@desk, policy, @period, workload.draw(@desk, @period, @seed, run))
+}
+
+// A summary for each policy, in their order.
+pub fn Study.compare(self, runs: Int) -> List<Summary> {
+  cores.map(Policy.all, policy => {
+    var summary = Summary(@desk, policy)
+    for run in 1..=runs { summary.add_run(self, @play(policy, run)) }
+    summary
+  })
+}
+
+// Totals over some resolved tickets. Times are in minutes.
+pub type Tally {
+  pub readonly lives: List<Int> = [],
+  pub readonly with_customer: Int = 0,
+  pub readonly with_desk: Int = 0,
+  pub readonly with_engineers: Int = 0,
+  pub readonly replies: Int = 0,
+  pub readonly late_replies: Int = 0,
+  pub readonly promised_resolutions: Int = 0,
+  pub readonly late_resolutions: Int = 0,
+  pub readonly let_down: Int = 0,  // The tickets on which any promise was missed.
+  pub readonly escalations: Int = 0,
+  pub readonly reopenings: Int = 0,
+  pub readonly handovers: Int = 0,
+  pub readonly rereading: Int = 0,
+}
+  // Adding up loses no minute, and counts none twice.
+  claim @with_customer + @with_desk + @with_engineers == @lives.sum()
+
+pub fn Tally.tickets(self) -> Int { @lives.size }
+
+fn Tally.add(edit self, ticket: Ticket) {
+  ledger = ticket.ledger
+  @lives.push(ledger.life().minutes())
+  @with_customer += ledger.with_customer
+  @with_desk += ledger.with_desk
+  @with_engineers += ledger.with_engineers
+  @replies += ledger.replies
+  @late_replies += ledger.late_replies
+  if ledger.promise.resolution is not none { @promised_resolutions += 1 }
+  if ledger.is_resolution_late() { @late_resolutions += 1 }
+  if ledger.is_resolution_late() or ledger.late_replies > 0 { @let_down += 1 }
+  @escalations += ledger.count(:escalate)
+  @reopenings += ledger.count(:reopen)
+  @handovers += ticket.handovers
+  @rereading += ticket.minutes_reread()
+}
+
+// How one policy did. The lists by region, priority and shift are in the desk's order.
+pub type Summary {
+  pub readonly policy: Policy,
+  pub readonly all: Tally = Tally {},
+  pub readonly by_run: List<Tally> = [],
+  pub readonly by_region: List<Tally>,
+  pub readonly by_priority: List<Tally>,
+  pub readonly worked_by_shift: List<Int>,  // Only the minutes inside the period.
+  pub readonly open_at_end: Int = 0,
+}
+
+fn Summary.new(desk: Desk, policy: Policy) -> Summary {
+  Summary {
+    policy,
+    by_region: desk.regions.map(_ => Tally {}),
+    by_priority: desk.priorities.map(_ => Tally {}),
+    worked_by_shift: List.filled(desk.shifts.size, 0),
+  }
+}
+
+fn Summary.add_run(edit self, study: Study, tickets: [Ticket]) {
+  people = staff.hire(study.desk, study.period.start)
+  var run = Tally {}
+  for ticket in tickets {
+    run.add(ticket)
+    @all.add(ticket)
+    @by_region[ticket.script.region].add(ticket)
+    @by_priority[ticket.script.priority].add(ticket)
+    if ticket.ledger.last_move > study.period.end { @open_at_end += 1 }
+    for sitting in ticket.sittings {
+      @worked_by_shift[people[sitting.person].shift] += sitting.span.overlap(study.period)
+    }
+  }
+
+  @by_run.push(run)
+}

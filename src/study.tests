@@ -1,0 +1,55 @@
+import ./fixtures { example_desk, script, small_desk, two_replies }
+
+test "a run's tickets are added up" {
+  study = Study(small_desk(), 1, 1)
+  last_minute = script("2027-02-28 15:50", [(:reply, 30)])
+  var summary = Summary(study.desk, :follow_the_sun)
+  tickets = simulation.play(study.desk, summary.policy, study.period, [two_replies(), last_minute])
+  summary.add_run(study, tickets)
+  expected = Tally {
+    lives: [115, 520],
+    with_customer: 60,
+    with_desk: 575,
+    replies: 3,
+    late_replies: 1,
+    promised_resolutions: 2,
+    let_down: 1,
+    handovers: 2,
+    rereading: 25,
+  }
+
+  expect summary.all == expected and summary.by_run == [expected]
+  expect summary.worked_by_shift == [20, 35 + 10, 0]
+  expect summary.open_at_end == 1
+}
+
+test "every policy resolves the same tickets, even on a desk that can't keep up" {
+  var swamped = example_desk()
+  swamped.regions[0].tickets_per_week = each(20.0, 400.0)
+  study = Study(swamped, 1, 7)
+  scripts = workload.draw(swamped, study.period, 7, 2)
+  tickets = study.play(each(Policy.all), 2)
+  expect tickets.map(ticket => ticket.script) == scripts
+  for ticket in tickets {
+    expect ticket.ledger.turns.map(turn => turn.move) == ticket.script.steps.map(step => step.move)
+  }
+}
+
+test "as the clocks change, people work only on shift, with the skill, on one ticket at a time" {
+  study = Study(example_desk(), 3, 1)
+  shifts = study.desk.shifts.flat_map(shift => List.filled(shift.people, shift))
+  var diaries = shifts.map(_ => List<Span>())
+  for ticket in study.play(each(Policy.all), 1) {
+    for sitting in ticket.sittings {
+      shift = shifts[sitting.person]
+      expect shift.schedule.value.minutes_in(sitting.span) == sitting.span.minutes()
+      expect shift.skills.has(study.desk.topics[ticket.script.topic].skill)
+      diaries[sitting.person].push(sitting.span)
+    }
+  }
+
+  for edit diary in diaries {
+    diary.sort_by(span => span.start)
+    for at in 1..diary.size { expect diary[at - 1].end <= diary[at].start }
+  }
+}
