@@ -74,7 +74,8 @@ pub type Summary {
   pub readonly by_run: List<Tally> = [],
   pub readonly by_region: List<Tally>,
   pub readonly by_priority: List<Tally>,
-  pub readonly worked_by_shift: List<Int>,  // Only the minutes inside the period.
+  pub readonly staffed_by_shift: List<Int>,  // The minutes on duty during the period.
+  pub readonly worked_by_shift: List<Int>,   // How many of those went on tickets.
   pub readonly open_at_end: Int = 0,
 }
 
@@ -83,11 +84,16 @@ fn Summary.new(desk: Desk, policy: Policy) -> Summary {
     policy,
     by_region: desk.regions.map(_ => Tally {}),
     by_priority: desk.priorities.map(_ => Tally {}),
+    staffed_by_shift: List.filled(desk.shifts.size, 0),
     worked_by_shift: List.filled(desk.shifts.size, 0),
   }
 }
 
 fn Summary.add_run(edit self, study: Study, tickets: [Ticket]) {
+  for index, shift in study.desk.shifts {
+    @staffed_by_shift[index] += shift.people * shift.schedule.value.minutes_in(study.period)
+  }
+
   people = staff.hire(study.desk, study.period.start)
   var run = Tally {}
   for ticket in tickets {

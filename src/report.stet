@@ -1,0 +1,193 @@
+// Lays out the comparison, with a column for each policy.
+import sorted
+import unicode { Align }
+import ./calendar { minutes_per_day }
+import ./study { Study, Summary, Tally }
+
+// A shift that works this much of its time has a queue that hardly ever empties.
+const overloaded_percent = 95
+
+// What a cell shows when there's nothing to measure.
+const no_figure = "-"
+
+pub fn render(study: Study, summaries: [Summary]) -> Text {
+  baseline = summaries[0]
+  var sheet = Sheet { summaries }
+  sheet.rows.push([""] + summaries.map(summary => "{summary.policy}"))
+  sheet.add_resolution(baseline)
+  sheet.add_waiting()
+  sheet.add_promises(study)
+  sheet.add_regions(study)
+  sheet.add_workload(study)
+
+  parts: List<Text> = [
+    introduction(study, baseline),
+    unicode.format_table(sheet.rows, [Align.left] + summaries.map(_ => Align.right)),
+    unicode.format_table(
+      summaries.map(summary => ["{summary.policy}", "{summary.policy.meaning}"]),
+      [],
+    ),
+    overload_warnings(study, summaries),
+  ]
+
+  parts.filter(part => not part.is_empty()).join("\n")
+}
+
+fn introduction(study: Study, summary: Summary) -> Text {
+  all = summary.all
+  runs = summary.by_run.size.with_noun("run", "runs")
+  length = study.period.minutes() / minutes_per_day
+  counts = [
+    ("Tickets", all.tickets()),
+    ("Replies", all.replies),
+    ("Escalations", all.escalations),
+    ("Reopenings", all.reopenings),
+  ]
+
+  "{runs} of {length} days from {study.desk.starts}, with seed {study.seed}. "
+    + "Each policy got the same work.\n"
+    + counts.map(((label, count)) => "{label}: {count.with_commas()}.").join(" ")
+    + "\n"
+}
+
+type Sheet { summaries: [Summary], rows: List<List<Text>> = [] }
+
+fn Sheet.heading(edit self, title: Str) {
+  if @rows.size > 1 { @rows.push([]) }
+  @rows.push([title])
+}
+
+fn Sheet.row(edit self, label: Str, cell: fn(Summary) -> Text) {
+  @rows.push(["  {label}"] + @summaries.map(cell))
+}
+
+fn Sheet.add_resolution(edit self, baseline: Summary) {
+  @heading("Days to resolution")
+  @row("mean", summary => fixed(mean_life(summary.all)))
+  @row("median", summary => fixed(life_quantile(summary.all, 0.5)))
+  @row("9 in 10 within", summary => fixed(life_quantile(summary.all, 0.9)))
+  @heading("Mean against {baseline.policy}")
+  @row("best run", summary => signed(changes(summary, baseline).min_by(days => days)))
+  @row("worst run", summary => signed(changes(summary, baseline).max_by(days => days)))
+}
+
+// How much longer tickets took than under the baseline, in each run that had any.
+fn changes(summary: Summary, baseline: Summary) -> List<F64> {
+  var differences = List<F64>()
+  if summary.policy == baseline.policy { return differences }
+
+  for index, run in summary.by_run {
+    if mean_life(run) is some(days) and mean_life(baseline.by_run[index]) is some(baseline_days) {
+      differences.push(days - baseline_days)
+    }
+  }
+
+  differences
+}
+
+fn Sheet.add_waiting(edit self) {
+  @heading("Mean days waiting on")
+  @row("the customer", summary => fixed(mean_days(summary.all.with_customer, summary.all)))
+  @row("the desk", summary => fixed(mean_days(summary.all.with_desk, summary.all)))
+  @row("the engineers", summary => fixed(mean_days(summary.all.with_engineers, summary.all)))
+}
+
+fn Sheet.add_promises(edit self, study: Study) {
+  @heading("Missed promises")
+  @row(
+    "in all runs",
+    summary => (summary.all.late_replies + summary.all.late_resolutions).with_commas(),
+  )
+  @row("of replies", summary => percent(summary.all.late_replies, summary.all.replies))
+  @row(
+    "of resolutions",
+    summary => percent(summary.all.late_resolutions, summary.all.promised_resolutions),
+  )
+  @heading("Tickets with any miss")
+  for index, priority in study.desk.priorities {
+    @row(priority.name, summary => {
+      tally = summary.by_priority[index]
+      percent(tally.let_down, tally.tickets())
+    })
+  }
+}
+
+fn Sheet.add_regions(edit self, study: Study) {
+  @heading("Mean days by region")
+  for index, region in study.desk.regions {
+    @row(region.name, summary => fixed(mean_life(summary.by_region[index])))
+  }
+}
+
+fn Sheet.add_workload(edit self, study: Study) {
+  @heading("Cost per ticket")
+  @row("handovers", summary => fixed(ratio(summary.all.handovers, summary.all.tickets())))
+  @row(
+    "minutes rereading",
+    summary => fixed(ratio(summary.all.rereading, summary.all.tickets()), 1),
+  )
+  @heading("Time spent busy")
+  for index, shift in study.desk.shifts {
+    @row(
+      shift.name,
+      summary => percent(summary.worked_by_shift[index], summary.staffed_by_shift[index]),
+    )
+  }
+
+  @heading("Backlog per run")
+  @row("open at the end", summary => fixed(ratio(summary.open_at_end, summary.by_run.size), 1))
+}
+
+fn overload_warnings(study: Study, summaries: [Summary]) -> Text {
+  var warnings = ""
+  for index, shift in study.desk.shifts {
+    var policies = List<Text>()
+    for summary in summaries {
+      if 100 * summary.worked_by_shift[index]
+          > overloaded_percent * summary.staffed_by_shift[index] {
+        policies.push(summary.policy.title)
+      }
+    }
+
+    if not policies.is_empty() {
+      warnings.add("{shift.name} is over {overloaded_percent}% busy under {policies.join(", ")}.\n")
+    }
+  }
+
+  if not warnings.is_empty() {
+    warnings.add(
+      "A queue that never empties keeps growing, so more months may show longer waits.\n"
+    )
+  }
+
+  warnings
+}
+
+fn ratio(part: Int, whole: Int) -> F64? {
+  if whole == 0 { none } else { F64(part) / F64(whole) }
+}
+
+fn mean_days(minutes: Int, tally: Tally) -> F64? {
+  ratio(minutes, tally.tickets() * minutes_per_day)
+}
+
+fn mean_life(tally: Tally) -> F64? { mean_days(tally.lives.sum(), tally) }
+
+fn life_quantile(tally: Tally, fraction: F64) -> F64? {
+  days = tally.lives.map(minutes => F64(minutes) / F64(minutes_per_day))
+  (try sorted.quantiles(days, [fraction]))[0]
+}
+
+fn fixed(figure: F64?, places: u8 = 2) -> Text {
+  number = figure else return no_figure
+  number.to_fixed(places)
+}
+
+fn signed(figure: F64?) -> Text {
+  if figure is some(number) and number > 0.0 { "+{fixed(number)}" } else { fixed(figure) }
+}
+
+fn percent(part: Int, whole: Int) -> Text {
+  share = ratio(part, whole) else return no_figure
+  "{fixed(100.0 * share, 1)}%"
+}

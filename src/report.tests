@@ -1,0 +1,76 @@
+import ./fixtures { example_desk, small_desk }
+import ./policy { Policy }
+
+// The cells of the row with this label, one for each policy.
+fn cells(report: Str, label: Str) -> List<Text> {
+  line =
+    report.lines().first_where(line => line.starts_with("  {label}  ")) else panic("no such row")
+  line.trim().trim_prefix(label).words().map(word => "{word}")
+}
+
+fn divided(total: Int, count: Int, places: u8 = 2) -> Text {
+  (F64(total) / F64(count)).to_fixed(places)
+}
+
+test "the figures are those of the tickets that were played" {
+  study = Study(example_desk(), 1, 5)
+  report = render(study, study.compare(2))
+  for column, policy in Policy.all {
+    tickets = study.play(policy, 1) + study.play(policy, 2)
+    ledgers = tickets.map(ticket => ticket.ledger)
+    lives = ledgers.map(ledger => ledger.last_move - ledger.opened).sorted()
+    asia = tickets.filter(ticket => ticket.script.region == 0)
+    low = tickets.filter(ticket => ticket.script.priority == 2)
+    late_replies = ledgers.sum(ledger => ledger.late_replies)
+    late_resolutions = ledgers.count(ledger => ledger.is_resolution_late())
+    days = tickets.size * 1440
+    expected: List<(Text, Text)> = [
+      ("mean", divided(lives.sum(), days)),
+      ("median", divided(lives[(lives.size - 1) / 2] + lives[lives.size / 2], 2 * 1440)),
+      ("the customer", divided(ledgers.sum(ledger => ledger.with_customer), days)),
+      ("the desk", divided(ledgers.sum(ledger => ledger.with_desk), days)),
+      ("the engineers", divided(ledgers.sum(ledger => ledger.with_engineers), days)),
+      ("in all runs", (late_replies + late_resolutions).with_commas()),
+      ("of replies", divided(100 * late_replies, ledgers.sum(ledger => ledger.replies), 1) + "%"),
+      ("of resolutions", divided(100 * late_resolutions, tickets.size - low.size, 1) + "%"),
+      ("low", divided(100 * low.count(one => one.ledger.late_replies > 0), low.size, 1) + "%"),
+      ("Asia", divided(asia.sum(ticket => ticket.ledger.life().minutes()), asia.size * 1440)),
+      ("handovers", divided(tickets.sum(ticket => ticket.handovers), tickets.size)),
+    ]
+
+    for (label, cell) in expected { expect cells(report, label)[column] == cell }
+  }
+}
+
+test "following the sun wins when rereading is free, and loses when it's slow" {
+  var described = example_desk()
+  (minutes, sign) = each((0, "-"), (120, "+"))
+  described.rereading.base.minutes = minutes
+  described.rereading.per_reply.minutes = 0
+  study = Study(described, 2, 1)
+  report = render(study, study.compare(2))
+  for label in ["best run", "worst run"] {
+    expect cells(report, label)[Int(Policy.follow_the_sun)].starts_with(sign)
+  }
+}
+
+test "with no tickets there are no averages" {
+  var quiet = small_desk()
+  quiet.regions[0].tickets_per_week = 0.000_001
+  study = Study(quiet, 1, 1)
+  report = render(study, study.compare(1))
+  for label in ["mean", "median", "best run", "the desk", "of replies", "Europe", "handovers"] {
+    expect cells(report, label) == ["-", "-", "-", "-", "-"]
+  }
+
+  expect not report.contains("busy under")
+}
+
+test "a shift that can't keep up is pointed out" {
+  var swamped = small_desk()
+  swamped.regions[0].tickets_per_week = 500.0
+  study = Study(swamped, 1, 1)
+  report = render(study, study.compare(2))
+  expect cells(report, "West")[0] == "100.0%" and cells(report, "Lab")[0] == "0.0%"
+  expect report.contains("West is over 95% busy under one-owner,") and not report.contains("Lab is")
+}
