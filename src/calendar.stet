@@ -47,6 +47,10 @@ pub TimeZone is FromText {
   fn read(text: Str) -> TimeZone? { TimeZone { name: text, rules: try tzdata.load(text) } }
 }
 
+pub fn TimeZone.format(self, pattern: Str, minute: Minute) -> Text {
+  @rules.format(pattern, moment_of(minute))
+}
+
 // A time that the clocks show twice means the first, and one that they skip moves on with them.
 fn TimeZone.minute_at(self, date: time.Date, clock: time.TimeOfDay) -> Minute {
   match @rules.to_moment(zone.LocalTime { date, time: clock }) {

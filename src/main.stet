@@ -4,20 +4,34 @@ import io
 import system
 import ./calendar { OffCalendar }
 import ./desk { Count, Invalid }
+import ./policy { Policy }
 import ./report
+import ./story
 import ./study { Study }
+
+const default_months = 3
+const default_seed = 1
 
 // Simulates support tickets across time zones, to compare ways of owning them.
 type Command =
-  | compare(desk: cli.File, CompareOptions)  // compare the ownership policies
+  | compare(desk: cli.File, CompareOptions)             // compare the ownership policies
+  | story(desk: cli.File, ticket: Count, StoryOptions)  // tell one ticket's conversation
 
 data CompareOptions {
-  months: Count = 3,  // how many months of new tickets a run has
-  seed: Int = 1,      // the same seed gives the same tickets
-  runs: Count = 10,   // how many times to play those months, each with other tickets
+  months: Count = default_months,  // how many months of new tickets a run has
+  seed: Int = default_seed,        // the same seed gives the same tickets
+  runs: Count = 10,                // how many times to play those months, each with other tickets
+}
+
+data StoryOptions {
+  months: Count = default_months,  // how many months of new tickets a run has
+  seed: Int = default_seed,        // the same seed gives the same tickets
+  run: Count = 1,                  // which of the seed's runs to play
+  policy: Policy = :one_owner,     // the ownership policy
 }
 
 Command is cli.Cli
+StoryOptions is cli.Cli { policy as "--policy NAME" }
 
 fn load(file: cli.File, months: Count, seed: Int) -> Study {
   described = desk.parse(io.read(file.path())) catch Invalid { message } {
@@ -32,6 +46,14 @@ fn output_of(command: Command) -> Text {
     :compare(file, options) => {
       study = load(file, options.months, options.seed)
       report.render(study, study.compare(options.runs))
+    }
+    :story(file, number, options) => {
+      study = load(file, options.months, options.seed)
+      tickets = study.play(options.policy, options.run)
+      ticket = tickets.get(number - 1)
+        else fail Invalid { message: "there's no ticket {number}, as this run has {tickets.size}" }
+
+      story.render(study, ticket)
     }
   }
 }

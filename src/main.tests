@@ -21,6 +21,23 @@ test "the same seed gives the same report, and another seed other figures" with 
   })
 }
 
+test "a ticket's story depends on the policy, but not how it opens" with scenarios {
+  with_tool(() => {
+    kept = run_command("story desk.json 1")
+    expect kept.exit_code == 0 and not kept.stdout.contains("takes over")
+    stories = List.filled_by(
+      30,
+      at => run_command("story desk.json {at + 1} --policy follow-the-sun").stdout,
+    )
+    expect stories[0].lines()[3] == kept.stdout.lines()[3]
+    expect stories.any(text => text.contains("takes over"))
+    expect run_command("story desk.json 1 --policy nobody").exit_code == 2
+
+    missing = run_command("story desk.json 5000")
+    expect missing.exit_code == 1 and missing.stderr.contains("there's no ticket 5000")
+  })
+}
+
 test "a wrong desk exits with 1" with scenarios {
   with_tool(() => {
     scenarios.write_file("bad.json", small_json.replace("Asia/Tokyo", "Tokyo"))

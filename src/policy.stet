@@ -15,6 +15,12 @@ pub Policy is Shown {
   fn text(self) -> Text { @title }
 }
 
+pub Policy is FromText {
+  misfit = "must be one-owner, local-owner, rescue, follow-the-sun or shared-queue"
+
+  fn read(text: Str) -> Policy? { Policy.all.first_where(policy => policy.title == text) }
+}
+
 // Whether a ticket that needs work waits for its owner, or goes to the shared queue. `start_by` is
 // when work has to start for a reply of the usual length to be on time.
 pub fn Policy.waits_for(self, owner: Person, now: Minute, start_by: Minute) -> Bool {
