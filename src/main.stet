@@ -4,6 +4,7 @@ import io
 import system
 import ./calendar { OffCalendar }
 import ./desk { Count, Invalid }
+import ./export
 import ./policy { Policy }
 import ./report
 import ./story
@@ -15,12 +16,19 @@ const default_seed = 1
 // Simulates support tickets across time zones, to compare ways of owning them.
 type Command =
   | compare(desk: cli.File, CompareOptions)             // compare the ownership policies
+  | tickets(desk: cli.File, TicketsOptions)             // list a run's tickets as CSV
   | story(desk: cli.File, ticket: Count, StoryOptions)  // tell one ticket's conversation
 
 data CompareOptions {
   months: Count = default_months,  // how many months of new tickets a run has
   seed: Int = default_seed,        // the same seed gives the same tickets
   runs: Count = 10,                // how many times to play those months, each with other tickets
+}
+
+data TicketsOptions {
+  months: Count = default_months,  // how many months of new tickets a run has
+  seed: Int = default_seed,        // the same seed gives the same tickets
+  run: Count = 1,                  // which of the seed's runs to play
 }
 
 data StoryOptions {
@@ -47,6 +55,7 @@ fn output_of(command: Command) -> Text {
       study = load(file, options.months, options.seed)
       report.render(study, study.compare(options.runs))
     }
+    :tickets(file, options) => export.render(load(file, options.months, options.seed), options.run)
     :story(file, number, options) => {
       study = load(file, options.months, options.seed)
       tickets = study.play(options.policy, options.run)
