@@ -16,3 +16,32 @@
 4. A ticket is only handed to someone who is on shift and has the skill that it needs.
 5. The comparison is fair: every policy gets the same tickets, and plays each of them to its end.
 6. The same desk and seed give the same report.
+
+## Other rules that a user would notice
+- A party's waiting includes the time that it spends working on the ticket. Days are 24 hours.
+- A reply on the very minute that was promised is on time. A reopened ticket gets the `next_reply`
+  promise, and its clock goes on from where it stopped.
+- New tickets arrive from midnight UTC on `starts` until the months are over. The run then goes on,
+  with no new tickets, until all are resolved. It begins with no backlog.
+- Tickets arrive at random during their region's hours. Efforts, answers and numbers of replies vary
+  around their averages, by a gamma distribution of shape 2.
+- A reopened ticket needs half as many replies on average, and at least one. It has the same chances
+  of being escalated and reopened again. Customers never abandon a ticket.
+- An escalation takes a reply's effort to write up. It comes after the desk's first try at a reply,
+  unless one reply is all that the ticket needs.
+- People work on one ticket at a time, and only the end of their shift interrupts them. There's no
+  overtime, and there are no breaks or holidays.
+- The ticket whose reply is due soonest is taken first, and the older one in a tie. The resolution
+  promise is measured, but doesn't affect the order or cause a rescue.
+- Among the free people who may take a ticket, it goes to its owner, then to whoever has least to
+  reread, and then to whoever has been free longest. Whoever takes it becomes its owner.
+- A ticket that its policy lets go waits in a shared queue until someone takes it. If that's its
+  owner again, it isn't a handover. Nor is an escalation, or the return from one.
+- Reading and half-done work are never lost. Someone who returns to a case rereads only the replies
+  that they missed. Engineers reread too, so even `one-owner` has some rereading.
+- `rescue` judges "in time" by the topic's average effort, and doesn't look at the owner's queue.
+- Under `local-owner`, a desk shift with the skill is local if it shares at least half as many of the
+  region's hours as the best such shift does.
+- Hours that run past midnight belong to the day on which they start. A local time that happens twice
+  means the first, and one that's skipped moves forward with the clocks.
+- "Time spent busy" covers only the months of new tickets. Above 95%, the report warns of it.
