@@ -285,7 +285,7 @@ fn outcome_of(played: Ticket) -> Outcome {
   }
 }
 
-test "the same people work the same minutes as in the model" (seed: Int, policy: Policy) {
+fn expect_agreement(seed: Int, policy: Policy) {
   var rng = random.new(seed)
   world = draw_world(edit rng)
   grain = [1, 30][rng.below(2)]
@@ -293,4 +293,14 @@ test "the same people work the same minutes as in the model" (seed: Int, policy:
   week = between("2027-02-01 00:00", "2027-02-08 00:00")
   played = simulation.play(world.desk(), policy, week, scripts)
   expect played.map(outcome_of) == world.play(policy, scripts)
+}
+
+test "the same people work the same minutes as in the model" (seed: Int, policy: Policy) {
+  expect_agreement(seed, policy)
+}
+
+// A slow test gets only a few generated inputs, which are too few to reach the rarer rules.
+test "the model agrees on a fixed set of desks" {
+  set_time_limit(120s)
+  expect_agreement(each(100..160), each(Policy.all))
 }
