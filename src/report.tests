@@ -1,5 +1,7 @@
 import ./fixtures { example_desk, small_desk }
+import ./ledger { Move }
 import ./policy { Policy }
+import ./workload
 
 // The cells of the row with this label, one for each policy.
 fn cells(report: Str, label: Str) -> List<Text> {
@@ -40,6 +42,47 @@ test "the figures are those of the tickets that were played" {
 
     for (label, cell) in expected { expect cells(report, label)[column] == cell }
   }
+}
+
+test "each priority, region and shift has the figure of its own tickets" {
+  study = Study(example_desk(), 1, 5)
+  report = render(study, study.compare(2))
+  shift_names = study.desk.shifts.flat_map(shift => List.filled(shift.people, shift.name))
+  for column, policy in Policy.all {
+    tickets = study.play(policy, 1) + study.play(policy, 2)
+    for index, priority in study.desk.priorities {
+      ledgers = tickets.filter(one => one.script.priority == index).map(one => one.ledger)
+      missed = ledgers.count(ledger => ledger.late_replies > 0 or ledger.is_resolution_late())
+      expect cells(report, priority.name)[column] == divided(100 * missed, ledgers.size, 1) + "%"
+    }
+
+    for index, region in study.desk.regions {
+      lives =
+        tickets.filter(one => one.script.region == index).map(one => one.ledger.life().minutes())
+      expect cells(report, region.name)[column] == divided(lives.sum(), lives.size * 1440)
+    }
+
+    sittings = tickets.flat_map(ticket => ticket.sittings)
+    for shift in study.desk.shifts {
+      worked = sittings
+        .filter(sitting => shift_names[sitting.person] == shift.name)
+        .sum(sitting => max(min(sitting.span.end, study.period.end) - sitting.span.start, 0))
+
+      // Two Februaries are eight weeks, with no change of the clocks.
+      staffed = 8 * shift.people * shift.schedule.value.minutes_per_week()
+      expect cells(report, shift.name)[column] == divided(100 * worked, staffed, 1) + "%"
+    }
+  }
+}
+
+test "the introduction counts the work that was drawn" {
+  study = Study(example_desk(), 1, 5)
+  scripts = [1, 2].flat_map(run => workload.draw(study.desk, study.period, 5, run))
+  moves = scripts.flat_map(script => script.steps.map(step => step.move))
+  counts = [Move.reply, :escalate, :reopen].map(move => moves.count(one => one == move))
+  expect render(study, study.compare(2)).lines()[1]
+    == "Tickets: {scripts.size}. Replies: {counts[0].with_commas()}. "
+      + "Escalations: {counts[1]}. Reopenings: {counts[2]}."
 }
 
 test "following the sun wins when rereading is free, and loses when it's slow" {

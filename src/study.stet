@@ -47,10 +47,19 @@ pub type Tally {
 }
   // Adding up loses no minute, and counts none twice.
   claim @with_customer + @with_desk + @with_engineers == @lives.sum()
+  // No miss is hidden: each late resolution lets a ticket down, and late replies let some down.
+  claim 0 <= @late_resolutions <= @let_down <= @lives.size
+  claim if @late_replies > 0 { @let_down > 0 }
+  claim @late_resolutions <= @promised_resolutions
 
 pub fn Tally.tickets(self) -> Int { @lives.size }
 
 fn Tally.add(edit self, ticket: Ticket) {
+  // A party's minutes go to its own total.
+  claim @with_customer == old @with_customer + ticket.ledger.with_customer
+    and @with_desk == old @with_desk + ticket.ledger.with_desk
+    and @with_engineers == old @with_engineers + ticket.ledger.with_engineers
+
   ledger = ticket.ledger
   @lives.push(ledger.life().minutes())
   @with_customer += ledger.with_customer

@@ -1,4 +1,5 @@
-import ./fixtures { example_desk, script, small_desk, two_replies }
+import ./desk { Length }
+import ./fixtures { example_desk, february, script, small_desk, two_replies }
 
 test "a run's tickets are added up" {
   study = Study(small_desk(), 1, 1)
@@ -21,6 +22,19 @@ test "a run's tickets are added up" {
   expect summary.all == expected and summary.by_run == [expected]
   expect summary.worked_by_shift == [20, 35 + 10, 0]
   expect summary.open_at_end == 1
+}
+
+test "a ticket is let down once, by a late reply, a late resolution or both" {
+  // The first reply is promised in an hour.
+  (effort, resolution, late_replies, late_resolutions, let_down) =
+    each((30, 30, 0, 0, 0), (30, 29, 0, 1, 1), (90, 90, 1, 0, 1), (90, 89, 1, 1, 1))
+  var strict = small_desk()
+  strict.priorities[0].resolution = Length { minutes: resolution }
+  scripts = [script("2027-02-01 09:00", [(:reply, effort)])]
+  var tally = Tally {}
+  tally.add(simulation.play(strict, :one_owner, february(), scripts)[0])
+  expect (tally.late_replies, tally.late_resolutions, tally.let_down)
+    == (late_replies, late_resolutions, let_down)
 }
 
 test "every policy resolves the same tickets, even on a desk that can't keep up" {
