@@ -1,6 +1,6 @@
 // These tests run the real main on a simulated machine.
 import server/scenarios { CommandResult, run_command, start_command }
-import ./fixtures { small_json }
+import ./fixtures { small_desk, small_json }
 
 fn with_tool(scene: fn()) {
   scenarios.run(main, autostart: false, files: [("desk.json", small_json)], scene)
@@ -18,6 +18,35 @@ test "the same seed gives the same report, and another seed other figures" with 
     expect run_command("compare desk.json --months 1 --runs 2 --seed 4") == first
     other = run_command("compare desk.json --months 1 --runs 2 --seed 5")
     expect other.stdout.lines()[1..] != first.stdout.lines()[1..]
+  })
+}
+
+test "every command plays the months, the seed and the run that it's given" with scenarios {
+  study = Study(small_desk(), 2, 7)
+  with_tool(() => {
+    expect run_command("compare desk.json --months 2 --seed 7 --runs 3").stdout
+      == report.render(study, study.compare(3))
+    expect run_command("tickets desk.json --months 2 --seed 7 --run 3").stdout
+      == export.render(study, 3)
+
+    // The last ticket only exists with both months, and the next only with a third.
+    tickets = study.play(:rescue, 3)
+    options = "--months 2 --seed 7 --run 3 --policy rescue"
+    expect run_command("story desk.json {tickets.size} {options}").stdout
+      == story.render(study, tickets[tickets.size - 1])
+    expect run_command("story desk.json {tickets.size + 1} {options}")
+      == refusal(1, "there's no ticket {tickets.size + 1}, as this run has {tickets.size}")
+  })
+}
+
+test "with no options, the commands play three months of seed 1" with scenarios {
+  study = Study(small_desk(), 3, 1)
+  with_tool(() => {
+    expect run_command("compare desk.json").stdout == report.render(study, study.compare(10))
+    expect run_command("tickets desk.json").stdout == export.render(study, 1)
+    for index, ticket in study.play(:one_owner, 1).first_items(10) {
+      expect run_command("story desk.json {index + 1}").stdout == story.render(study, ticket)
+    }
   })
 }
 

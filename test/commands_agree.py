@@ -13,7 +13,9 @@ DAY = 24 * 60
 
 
 def run(command, *options):
-    return subprocess.check_output([os.environ["PROGRAM"], command, DESK, *options], text=True)
+    # With the default seed, a command that ignored the option would still agree.
+    arguments = [os.environ["PROGRAM"], command, DESK, "--seed", "7", *options]
+    return subprocess.check_output(arguments, text=True)
 
 
 def mean(rows, column):
@@ -49,6 +51,13 @@ for column, policy in enumerate(policies):
         "minutes rereading": f"{mean(rows, 'rereading_minutes'):.1f}",
         "open at the end": f"{sum(resolved(row) > END for row in rows) / 2:.1f}",
     }
+    for priority in ("urgent", "normal", "low"):
+        own = [row for row in rows if row["priority"] == priority]
+        missed = sum(row["late_replies"] != "0" or row["late_resolution"] == "true" for row in own)
+        expected[priority] = f"{100 * missed / len(own):.1f}%"
+    for region in ("Asia", "Europe", "Americas"):
+        own = [row for row in rows if row["region"] == region]
+        expected[region] = f"{mean(own, 'minutes') / DAY:.2f}"
     if policy != "one-owner":
         changes = [
             (mean(under(policy, one), "minutes") - mean(under("one-owner", one), "minutes")) / DAY
@@ -63,6 +72,7 @@ for column, policy in enumerate(policies):
 
 slowest = max(under("follow-the-sun", runs[1]), key=lambda row: int(row["minutes"]))
 story = run("story", slowest["ticket"], "--run", "2", "--policy", "follow-the-sun")
+assert story.startswith("From {region}, about {skill}, with priority {priority}.".format(**slowest))
 assert f"Late replies: {slowest['late_replies']} of {slowest['replies']}." in story
 assert story.count("takes over") == int(slowest["handovers"])
 assert story.count("escalates it") == int(slowest["escalations"])
