@@ -131,14 +131,18 @@ pub fn Schedule.minutes_per_week(self) -> Int { @days.worked.size * @hours.minut
 pub fn Schedule.next_span(self, from: Minute) -> Span {
   claim if succeeds { from <= result.start < result.end }
 
-  // Yesterday's hours may run past midnight.
-  var date = @zone.rules.to_local(moment_of(from)).date.plus_days(-1) else fail OffCalendar {}
+  // Yesterday's hours may run past midnight, and the day before's too if the clocks skip their end.
+  var date = @zone.rules.to_local(moment_of(from)).date.plus_days(-2) else fail OffCalendar {}
   loop {
     next_date = date.plus_days(1) else fail OffCalendar {}
     if @days.worked.has(Weekday.all[date.weekday() - 1]) {
-      start = max(@zone.minute_at(date, @hours.from), from)
       end = @zone.minute_at(if @hours.is_overnight() { next_date } else { date }, @hours.to)
-      if start < end { return Span { start, end } }
+
+      // Looking up a local time is slow, so a day that's over doesn't get its start looked up.
+      if end > from {
+        start = max(@zone.minute_at(date, @hours.from), from)
+        if start < end { return Span { start, end } }
+      }
     }
 
     date = next_date

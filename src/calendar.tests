@@ -20,6 +20,59 @@ test "hours that the clocks skip aren't worked" {
   expect early.next_span(utc("2027-03-27 00:00")) == between("2027-04-04 00:30", "2027-04-04 01:00")
 }
 
+test "a time that the clocks show twice means the first" {
+  // Berlin's 02:30 comes at 00:30 UTC, and again at 01:30.
+  saturday = utc("2027-10-30 00:00")
+  expect schedule("Europe/Berlin", "sun", "02:30-06:00").next_span(saturday)
+    == between("2027-10-31 00:30", "2027-10-31 05:00")
+  expect schedule("Europe/Berlin", "sat", "22:00-02:30").next_span(saturday)
+    == between("2027-10-30 20:00", "2027-10-31 00:30")
+}
+
+test "a time that the clocks skip moves forward with them" {
+  // Berlin's 02:30 becomes 03:30, which is 01:30 UTC.
+  saturday = utc("2027-03-27 00:00")
+  expect schedule("Europe/Berlin", "sun", "02:30-06:00").next_span(saturday)
+    == between("2027-03-28 01:30", "2027-03-28 04:00")
+  expect schedule("Europe/Berlin", "sat", "22:00-02:30").next_span(saturday)
+    == between("2027-03-27 21:00", "2027-03-28 01:30")
+}
+
+test "hours whose end moves past a second midnight are still worked" {
+  // Nuuk skips Saturday's last hour, so Friday's hours end at 00:30 on Sunday.
+  long = schedule("America/Nuuk", "fri", "23:30-23:30")
+  expect long.next_span(utc("2027-03-26 00:00")) == between("2027-03-27 01:30", "2027-03-28 01:30")
+  expect long.next_span(utc("2027-03-28 01:10")) == between("2027-03-28 01:10", "2027-03-28 01:30")
+}
+
+test "a minute is worked or not, wherever the search for it begins" {
+  // These clocks change at midnight, by half an hour, by two hours, and by a whole day.
+  (name, change) = each(
+    ("America/Nuuk", "2027-03-28 01:00"),
+    ("America/Nuuk", "2027-10-31 01:00"),
+    ("America/Havana", "2027-03-14 05:00"),
+    ("America/Havana", "2027-11-07 05:00"),
+    ("Australia/Lord_Howe", "2027-10-02 15:30"),
+    ("Antarctica/Troll", "2027-10-31 01:00"),
+    ("Pacific/Apia", "2011-12-30 10:00"),
+  )
+
+  hours = each("23:30-23:30", "00:00-24:00", "00:30-02:15", "22:00-06:00", "02:30-02:15")
+  working = schedule(name, each("thu", "fri", "sat", "sun", "mon-sun"), hours)
+  period = Span { start: utc(change) - minutes_per_day, end: utc(change) + minutes_per_day }
+  spans = working.spans_in(period)
+  for minute in period.start..period.end by 15 {
+    is_worked = spans.any(span => span.start <= minute < span.end)
+    expect (working.next_span(minute).start == minute) == is_worked
+  }
+}
+
+test "months run from midnight UTC, and a short one ends on its last day" {
+  first = time.Date.of(2027, 1, 31) else panic("not a date")
+  expect months_from(first, 1) == between("2027-01-31 00:00", "2027-02-28 00:00")
+  expect months_from(first, 2) == between("2027-01-31 00:00", "2027-03-31 00:00")
+}
+
 test "days may wrap around the week, and hours may fill the day" {
   expect "{schedule("UTC", "Sat-mon, wed,sun", "09:00-17:00").days}" == "sat,sun,mon,wed"
   expect schedule("UTC", "mon-sun", "00:00-24:00").minutes_per_week() == 7 * 24 * 60
