@@ -1,4 +1,4 @@
-import ./fixtures { between, example_desk }
+import ./fixtures { between, example_desk, small_desk }
 
 fn fortnight() -> Span { between("2027-02-01 00:00", "2027-02-15 00:00") }
 
@@ -54,6 +54,72 @@ test "tickets open in the customer's hours, take turns and end with a reply" (se
   }
 }
 
+// From the opening or a reopening to the next resolution.
+fn rounds_of(script: Script) -> List<List<Move>> {
+  var rounds: List<List<Move>> = [[]]
+  for step in script.steps {
+    if step.move == :reopen { rounds.push([]) } else { rounds[rounds.size - 1].push(step.move) }
+  }
+
+  rounds
+}
+
+test "the desk tries a reply before it escalates, unless one reply is all that's needed" {
+  var example = example_desk()
+  for edit topic in example.topics {
+    if edit topic.escalation is some(escalation) { escalation.percent = 100.0 }
+  }
+
+  // How many replies came before the escalation, and how many the round had.
+  var seen = Set<(Int, Int)>()
+  for round in draw(example, fortnight(), each(1..=5), 1).flat_map(rounds_of) {
+    expect round.count(move => move == :escalate) == 1
+    escalation = round.find(:escalate) else panic("it was just counted")
+    tried = round[..escalation].count(move => move == :reply)
+    replies = round.count(move => move == :reply)
+    expect tried > 0 or replies == 1
+    seen.add((tried, replies))
+  }
+
+  for pair in [(0, 1), (1, 2), (1, 3), (2, 3)] { expect seen.has(pair) }
+}
+
+test "a topic that's never escalated or reopened, and takes one reply, has just that reply" {
+  var simple = small_desk()
+  simple.topics[0].replies = 1.0
+  simple.topics[0].reply_effort.minutes = 1
+  scripts = draw(simple, fortnight(), 1, 1)
+  expect not scripts.is_empty()
+  for script in scripts { expect script.steps == [Step { move: :reply, effort: 1 }] }
+}
+
+test "two regions that are alike get tickets of their own" {
+  var twins = small_desk()
+  twins.regions.push(twins.regions[0])
+  scripts = draw(twins, fortnight(), 1, 1)
+  expect scripts.filter(script => script.region == 0).map(script => script.opened)
+    != scripts.filter(script => script.region == 1).map(script => script.opened)
+}
+
+test "efforts follow a gamma distribution of shape 2" {
+  var rng = random.new(1)
+  drawn = List.filled_by(50_000, _ => around(edit rng, 1000.0))
+  for limit in [250, 500, 1000, 2000] {
+    scaled = F64(limit) / 500.0
+    share_above = (1.0 + scaled) * (-scaled).exp()
+    expect is_near(drawn.count(effort => effort > limit), drawn.size, share_above)
+  }
+}
+
+test "arrivals are random, so a day's count has a variance that equals its mean" {
+  var rng = random.new(1)
+  asia = copy example_desk().regions[0]  // It has 4 tickets on an average weekday.
+  monday = between("2027-02-01 00:00", "2027-02-02 00:00")
+  counts = List.filled_by(20_000, _ => draw_arrivals(edit rng, asia, monday).size)
+  expect is_near(counts.sum(), counts.size, 4.0)
+  expect is_near(counts.sum(count => (count - 4) * (count - 4)), counts.size, 4.0)
+}
+
 test "many tickets have the averages that the manager gave" {
   var example = example_desk()
   example.regions[0].tickets_per_week = 25_000.0
@@ -71,10 +137,19 @@ test "many tickets have the averages that the manager gave" {
   expect is_near(efforts(api, :reply).size - 3 * reopenings, api.size, 6.0)
   for (move, mean) in [
     (Move.reply, 22.0),
+    (:escalate, 22.0),
     (:investigate, 180.0),
     (:answer, 90.0),
     (:reopen, 960.0),
   ] {
     expect is_near(efforts(api, move).sum(), efforts(api, move).size, mean)
   }
+}
+
+test "customers take as long to answer as their own region does" {
+  var example = example_desk()
+  example.regions[1].tickets_per_week = 1000.0
+  example.regions[1].answers_in.minutes = 300
+  answers = efforts(draw(example, fortnight(), 1, 1).filter(script => script.region == 1), :answer)
+  expect is_near(answers.sum(), answers.size, 300.0)
 }
