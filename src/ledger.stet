@@ -90,6 +90,10 @@ pub fn Ledger.record(edit self, move: Move, now: Minute) {
 
   claim @promise_clock >= old @promise_clock
 
+  // Neither team is blamed for the other's time.
+  claim if move == :investigate { @with_desk == old @with_desk }
+  claim if move != :investigate { @with_engineers == old @with_engineers }
+
   span = Span { start: @last_move, end: now }
   is_overdue = now > @reply_due()
   match move.party {

@@ -21,6 +21,11 @@ pub type Ticket {
   known: Map<PersonId, Int> = Map(),
   effort_spent: Int = 0,  // On the current step.
 }
+  // The ledger follows the script, so each wait is charged to the party whose move it was.
+  claim @ledger.opened == @script.opened
+  claim @ledger.turns.size <= @script.steps.size
+    and every at, turn in @ledger.turns { turn.move == @script.steps[at].move }
+  claim every method { @script == old @script and @skill == old @skill }
   // There's no way around the rule on `hand_to`.
   claim every method except [hand_to] {
     @desk_owner == old @desk_owner and @engineer == old @engineer
@@ -33,7 +38,19 @@ pub type Ticket {
       and @ledger.promise == old @ledger.promise
   }
 
+// It needs the skill of its own topic, and is judged by the promises of its own priority.
+pub spec fn Ticket.has_terms_of(self, desk: Desk) -> Bool {
+  topic = desk.topics.get(@script.topic) else return false
+  priority = desk.priorities.get(@script.priority) else return false
+  @skill == topic.skill
+    and @ledger.promise.first_reply == priority.first_reply.minutes
+    and @ledger.promise.next_reply == priority.next_reply.minutes
+    and @ledger.promise.resolution == priority.resolution?.minutes
+}
+
 pub fn Ticket.new(desk: Desk, script: Script) -> Ticket {
+  claim result.script == script and result.has_terms_of(desk)
+
   Ticket {
     script,
     skill: desk.topics[script.topic].skill,
@@ -117,6 +134,10 @@ pub fn Ticket.work(edit self, span: Span) {
 
 pub fn Ticket.hear_from_customer(edit self, now: Minute) {
   require @team() is none
+
+  // All of this wait was the customer's.
+  claim @ledger.with_customer == old @ledger.with_customer + now - old @ledger.last_move
+  claim @ledger.last_move == now and @ledger.promise_clock == old @ledger.promise_clock
 
   @ledger.record(@step().move, now)
 }
