@@ -38,9 +38,28 @@ type Simulation {
   queues: Map<Route, Queue> = Map(),
   incoming: Heap<(Minute, TicketId)> = Heap(),  // When customers will next write.
 }
+  claim @unresolved == @tickets.count(ticket => not ticket.is_resolved())
+  claim every ticket in @tickets { ticket.has_terms_of(@desk) }
+  // No policy can change the desk, or add, drop or rewrite a ticket.
+  claim every method {
+    identical(@desk, old @desk)
+      and @tickets.size == old @tickets.size
+      and every id, ticket in @tickets { ticket.script == (old @tickets)[id].script }
+  }
+
+// There's a ticket for each script, in order, and it has made all of that script's moves.
+pub spec fn is_full_play(tickets: [Ticket], desk: Desk, scripts: [Script]) -> Bool {
+  tickets.size == scripts.size and every id, ticket in tickets {
+    ticket.script == scripts[id]
+      and ticket.has_terms_of(desk)
+      and ticket.ledger.turns.size == scripts[id].steps.size
+  }
+}
 
 // Plays until every ticket is resolved, since stopping sooner would leave out the slowest ones.
 pub fn play(desk: Desk, policy: Policy, period: Span, scripts: [Script]) -> List<Ticket> {
+  claim if succeeds { is_full_play(result, desk, scripts) }
+
   var simulation = Simulation {
     desk,
     policy,
@@ -53,14 +72,19 @@ pub fn play(desk: Desk, policy: Policy, period: Span, scripts: [Script]) -> List
   }
 
   for id, script in scripts { simulation.incoming.push((script.opened, id), is_earlier) }
-  while simulation.unresolved > 0 {
-    simulation.now = simulation.next_event()
-    simulation.update_workers()
-    simulation.hear_from_customers()
-    while simulation.most_urgent_route() is some(route) { simulation.start_job(route) }
-  }
-
+  simulation.run()
   take simulation.tickets
+}
+
+fn Simulation.run(edit self) {
+  claim if succeeds { @unresolved == 0 }
+
+  while @unresolved > 0 {
+    @now = @next_event()
+    @update_workers()
+    @hear_from_customers()
+    while @most_urgent_route() is some(route) { @start_job(route) }
+  }
 }
 
 fn Simulation.next_event(self) -> Minute {
@@ -89,6 +113,7 @@ fn Simulation.stop_job(edit self, id: PersonId, job: Job) {
   @workers[id].job = none
   @workers[id].free_since = @now
   @tickets[job.ticket].work(Span { start: job.since, end: @now })
+  if @tickets[job.ticket].is_resolved() { @unresolved -= 1 }
   @pass_on(job.ticket)
 }
 
@@ -112,9 +137,9 @@ fn Simulation.hear_from_customers(edit self) {
 // Leaves a ticket where whoever has to make its next move will find it.
 fn Simulation.pass_on(edit self, id: TicketId) {
   ticket = @tickets[id]
-  if ticket.is_resolved() {
-    @unresolved -= 1
-  } else if ticket.team() is some(team) {
+  if ticket.is_resolved() { return }
+
+  if ticket.team() is some(team) {
     route = @route_for(ticket, team)
     if not @queues.has(route) { @queues[route] = Queue { takers: @takers(route) } }
     edit queue = @queues.get(route) else panic("the queue was just made")

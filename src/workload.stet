@@ -10,6 +10,7 @@ pub data Step { move: Move, effort: Int } where effort > 0
 
 // A ticket's whole conversation. Its region, topic and priority are positions in the desk's lists.
 pub data Script { opened: Minute, region: Int, topic: Int, priority: Int, steps: List<Step> }
+  where steps.size > 0 and steps[steps.size - 1].move == :reply  // Only a reply resolves it.
 
 // The tickets that one of a seed's runs opens during the period, earliest first.
 pub fn draw(desk: Desk, period: Span, seed: Int, run: Int) -> List<Script> {
