@@ -10,6 +10,10 @@ import ./report
 import ./story
 import ./study { Study }
 
+// All of the chance comes from the seed.
+claim never uses Random
+claim never uses Clock
+
 const default_months = 3
 const default_seed = 1
 

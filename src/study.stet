@@ -3,7 +3,7 @@ import cores
 import ./calendar { Span }
 import ./desk { Desk }
 import ./policy { Policy }
-import ./simulation
+import ./simulation { is_full_play }
 import ./staff
 import ./ticket { Ticket }
 import ./workload
@@ -17,16 +17,39 @@ pub fn Study.new(desk: Desk, months: Int, seed: Int) -> Study {
 
 // Runs are numbered from 1.
 pub fn Study.play(self, policy: Policy, run: Int) -> List<Ticket> {
+  // The tickets are drawn from the desk, the period, the seed and the run, whatever the policy.
+  claim if succeeds {
+    is_full_play(result, @desk, workload.draw(@desk, @period, @seed, run))
+  }
+
   simulation.play(@desk, policy, @period, workload.draw(@desk, @period, @seed, run))
 }
 
 // A summary for each policy, in their order.
 pub fn Study.compare(self, runs: Int) -> List<Summary> {
-  cores.map(Policy.all, policy => {
-    var summary = Summary(@desk, policy)
-    for run in 1..=runs { summary.add_run(self, @play(policy, run)) }
-    summary
-  })
+  claim if succeeds {
+    result.size == Policy.all.size
+      and every at, summary in result { identical(summary, @summarize(Policy.all[at], runs)) }
+  }
+
+  cores.map(Policy.all, policy => @summarize(policy, runs))
+}
+
+spec fn lives_of(tickets: [Ticket]) -> [Int] {
+  tickets.map(ticket => ticket.ledger.last_move - ticket.ledger.opened)
+}
+
+fn Study.summarize(self, policy: Policy, runs: Int) -> Summary {
+  // Every policy is judged on the same runs, and on every ticket of each.
+  claim if succeeds {
+    result.policy == policy
+      and result.by_run.size == max(runs, 0)
+      and every at, tally in result.by_run { tally.lives == lives_of(@play(policy, at + 1)) }
+  }
+
+  var summary = Summary(@desk, policy)
+  for run in 1..=runs { summary.add_run(self, @play(policy, run)) }
+  summary
 }
 
 // Totals over some resolved tickets. Times are in minutes.
@@ -87,6 +110,8 @@ pub type Summary {
   pub readonly worked_by_shift: List<Int>,   // How many of those went on tickets.
   pub readonly open_at_end: Int = 0,
 }
+  // The total has just the tickets of the runs.
+  claim @all.lives == @by_run.flat_map(run => run.lives)
 
 fn Summary.new(desk: Desk, policy: Policy) -> Summary {
   Summary {
@@ -99,13 +124,21 @@ fn Summary.new(desk: Desk, policy: Policy) -> Summary {
 }
 
 fn Summary.add_run(edit self, study: Study, tickets: [Ticket]) {
+  claim if succeeds {
+    @by_run.last() is some(added)
+      and @by_run == old @by_run + [added]
+      and added.lives == lives_of(tickets)
+  }
+
   for index, shift in study.desk.shifts {
     @staffed_by_shift[index] += shift.people * shift.schedule.value.minutes_in(study.period)
   }
 
   people = staff.hire(study.desk, study.period.start)
   var run = Tally {}
-  for ticket in tickets {
+  for at, ticket in tickets {
+    invariant run.lives == lives_of(tickets[..at])
+
     run.add(ticket)
     @all.add(ticket)
     @by_region[ticket.script.region].add(ticket)
