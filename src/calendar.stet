@@ -51,8 +51,23 @@ pub fn TimeZone.format(self, pattern: Str, minute: Minute) -> Text {
   @rules.format(pattern, moment_of(minute))
 }
 
+spec fn TimeZone.shows(self, moment: Moment, date: time.Date, clock: time.TimeOfDay) -> Bool {
+  moment.micros() + 1_000_000 * @rules.offset_at(moment).seconds == date.at(clock).micros()
+}
+
 // A time that the clocks show twice means the first, and one that they skip moves on with them.
 fn TimeZone.minute_at(self, date: time.Date, clock: time.TimeOfDay) -> Minute {
+  // The zone library claims nothing of the calendar's first and last years.
+  claim if 0 < date.year < 9999 {
+    every shown: Moment {
+      if @shows(shown, date, clock) {
+        any first: Moment {
+          first <= shown and @shows(first, date, clock) and result == minute_of(first)
+        }
+      }
+    }
+  }
+
   match @rules.to_moment(zone.LocalTime { date, time: clock }) {
     :unique(moment) | :ambiguous(moment, _) | :skipped(_, moment) => minute_of(moment)
   }
@@ -127,9 +142,26 @@ pub Schedule is Json
 // The working time in a week when the clocks don't change.
 pub fn Schedule.minutes_per_week(self) -> Int { @days.worked.size * @hours.minutes() }
 
+// Whether the minute is in the hours that begin on this local date.
+spec fn Schedule.workday_has(self, date: time.Date, minute: Minute) -> Bool {
+  ends_same_day = @hours.from.ms_since_midnight() < @hours.to.ms_since_midnight()
+  next_date = date.plus_days(1) else return false
+  @days.worked.any(day => Int(day) + 1 == date.weekday())
+    and @zone.minute_at(date, @hours.from) <= minute
+    and minute < @zone.minute_at(if ends_same_day { date } else { next_date }, @hours.to)
+}
+
+pub spec fn Schedule.is_working(self, minute: Minute) -> Bool {
+  opaque
+  any date: time.Date { @workday_has(date, minute) }
+}
+
 // What's left of the working day at `from`, or else the whole of the next one.
 pub fn Schedule.next_span(self, from: Minute) -> Span {
   claim if succeeds { from <= result.start < result.end }
+  claim if succeeds {
+    every minute in result.start..result.end { @is_working(minute) }
+  }
 
   // Yesterday's hours may run past midnight, and the day before's too if the clocks skip their end.
   var date = @zone.rules.to_local(moment_of(from)).date.plus_days(-2) else fail OffCalendar {}
@@ -171,7 +203,7 @@ pub fn Schedule.minutes_shared(self, other: Schedule, period: Span) -> Int {
 // When something that takes this many working minutes is done, if it can start at `from`.
 pub fn Schedule.after_working(self, from: Minute, minutes: Int) -> Minute {
   require minutes > 0
-  claim if succeeds { result > from }
+  claim if succeeds { result > from and @is_working(result - 1) }
 
   var left = minutes, span = @next_span(from)
   while left > span.minutes() {
