@@ -39,19 +39,31 @@ type Simulation {
   incoming: Heap<(Minute, TicketId)> = Heap(),  // When customers will next write.
 }
   claim @unresolved == @tickets.count(ticket => not ticket.is_resolved())
-  claim every ticket in @tickets { ticket.has_terms_of(@desk) }
+  claim every ticket in @tickets { identical(ticket.desk, @desk) }
+  claim every id, worker in @workers { worker.person.id == id and worker.person.is_staff_of(@desk) }
   // No policy can change the desk, or add, drop or rewrite a ticket.
   claim every method {
     identical(@desk, old @desk)
       and @tickets.size == old @tickets.size
       and every id, ticket in @tickets { ticket.script == (old @tickets)[id].script }
   }
+  // Only `run` moves the time on, and all that's done to a ticket is done at that time.
+  claim every method except [run] { @now == old @now }
+  claim every method except [run] {
+    before Ticket.hand_to(_, _, now) { now == old @now }
+  }
+  claim every method except [run] {
+    before Ticket.work(_, span) { span.end == old @now }
+  }
+  claim every method except [run] {
+    before Ticket.hear_from_customer(_, now) { now == old @now }
+  }
 
 // There's a ticket for each script, in order, and it has made all of that script's moves.
 pub spec fn is_full_play(tickets: [Ticket], desk: Desk, scripts: [Script]) -> Bool {
   tickets.size == scripts.size and every id, ticket in tickets {
     ticket.script == scripts[id]
-      and ticket.has_terms_of(desk)
+      and identical(ticket.desk, desk)
       and ticket.ledger.turns.size == scripts[id].steps.size
   }
 }

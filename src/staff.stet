@@ -1,6 +1,6 @@
 // The people on the desk and in engineering, and who may take a ticket.
 import ./calendar { Minute, Span }
-import ./desk { Desk, Name, Team }
+import ./desk { Desk, Name, Shift, Team }
 
 // A position in the list that `hire` returns.
 pub type PersonId = Int
@@ -14,11 +14,49 @@ pub data Person {
   workday: Span,  // The one in progress, or else the next.
 }
 
+spec fn headcount(shifts: [Shift]) -> Int { shifts.sum(shift => shift.people) }
+
+// The position of this person's shift. People are numbered from 0, one shift after another.
+pub spec fn shift_of(shifts: [Shift], person: PersonId) -> Int? {
+  if shifts.size == 0 or person >= headcount(shifts) { return none }
+
+  earlier = shifts[..shifts.size - 1]
+  if person < headcount(earlier) { shift_of(earlier, person) } else { earlier.size }
+}
+
+// Whether the desk's file puts this person in the team, with the skill, and on shift at the minute.
+pub spec fn may_work(desk: Desk, id: PersonId, team: Team, skill: Name, minute: Minute) -> Bool {
+  index = shift_of(desk.shifts, id) else return false
+  shift = desk.shifts.get(index) else return false
+  shift.team == team and shift.skills.has(skill) and shift.schedule.value.is_working(minute)
+}
+
+// They have the team, the skills and the hours of their own shift.
+pub spec fn Person.is_staff_of(self, desk: Desk) -> Bool {
+  shift = desk.shifts.get(@shift) else return false
+  shift_of(desk.shifts, @id) == @shift
+    and @team == shift.team
+    and @skills == shift.skills
+    and every minute in @workday.start..@workday.end { shift.schedule.value.is_working(minute) }
+}
+
 pub fn hire(desk: Desk, now: Minute) -> List<Person> {
+  claim if succeeds {
+    result.size == headcount(desk.shifts)
+      and every id, person in result { person.id == id and person.is_staff_of(desk) }
+  }
+
   var people = List<Person>()
   for index, shift in desk.shifts {
+    invariant people.size == headcount(desk.shifts[..index])
+    invariant every id, person in people { person.id == id and person.is_staff_of(desk) }
+
     workday = shift.schedule.value.next_span(now)
     for number in 1..=shift.people {
+      invariant people.size == headcount(desk.shifts[..index]) + number - 1
+      invariant every id, person in people { person.id == id and person.is_staff_of(desk) }
+
+      proof numbered_in_turn(desk.shifts, index, people.size)
       people.push(Person {
         id: people.size,
         name: "{shift.name} {number}",
@@ -37,4 +75,12 @@ pub fn Person.is_on_shift(self, now: Minute) -> Bool { @workday.start <= now < @
 
 pub fn Person.is_qualified(self, team: Team, skill: Name) -> Bool {
   @team == team and @skills.has(skill)
+}
+
+proof fn numbered_in_turn(shifts: [Shift], index: Int, person: PersonId) {
+  require 0 <= index < shifts.size
+  require 0 <= person - headcount(shifts[..index]) < shifts[index].people
+  claim shift_of(shifts, person) == index and person < headcount(shifts)
+
+  if index < shifts.size - 1 { numbered_in_turn(shifts[..shifts.size - 1], index, person) }
 }

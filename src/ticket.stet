@@ -2,13 +2,14 @@
 import ./calendar { Minute, Span }
 import ./desk { Desk, Name, Rereading, Team }
 import ./ledger { Ledger }
-import ./staff { Person, PersonId }
+import ./staff { Person, PersonId, may_work }
 import ./workload { Script, Step }
 
 // An unbroken spell of one person's work, of which the first `rereading` minutes were catching up.
 pub data Sitting { person: PersonId, span: Span, rereading: Int }
 
 pub type Ticket {
+  pub readonly desk: ProofOnly<Desk>,
   pub readonly script: Script,
   pub readonly skill: Name,
   pub readonly ledger: Ledger,
@@ -25,7 +26,8 @@ pub type Ticket {
   claim @ledger.opened == @script.opened
   claim @ledger.turns.size <= @script.steps.size
     and every at, turn in @ledger.turns { turn.move == @script.steps[at].move }
-  claim every method { @script == old @script and @skill == old @skill }
+  claim @has_terms_of(@desk)
+  claim every method { @script == old @script and identical(@desk, old @desk) }
   // There's no way around the rule on `hand_to`.
   claim every method except [hand_to] {
     @desk_owner == old @desk_owner and @engineer == old @engineer
@@ -39,7 +41,7 @@ pub type Ticket {
   }
 
 // It needs the skill of its own topic, and is judged by the promises of its own priority.
-pub spec fn Ticket.has_terms_of(self, desk: Desk) -> Bool {
+spec fn Ticket.has_terms_of(self, desk: Desk) -> Bool {
   topic = desk.topics.get(@script.topic) else return false
   priority = desk.priorities.get(@script.priority) else return false
   @skill == topic.skill
@@ -49,9 +51,10 @@ pub spec fn Ticket.has_terms_of(self, desk: Desk) -> Bool {
 }
 
 pub fn Ticket.new(desk: Desk, script: Script) -> Ticket {
-  claim result.script == script and result.has_terms_of(desk)
+  claim result.script == script and identical(result.desk, desk)
 
   Ticket {
+    desk: proof_only(desk),
     script,
     skill: desk.topics[script.topic].skill,
     ledger: Ledger(desk.priorities[script.priority].promise(), script.opened),
@@ -88,6 +91,9 @@ pub fn Ticket.can_go_to(self, person: Person, now: Minute) -> Bool {
 pub fn Ticket.hand_to(edit self, person: Person, now: Minute) {
   proved require person.workday.start <= now < person.workday.end
   proved require person.skills.has(@skill) and @team() == person.team
+
+  // The desk's own file has to agree, so a Person with the wrong skills or hours won't do.
+  proved require may_work(@desk, person.id, person.team, @skill, now)
   claim @owner() == person.id
 
   // The promise clock, and so the time that the reply is due, are as they were.
