@@ -27,6 +27,17 @@ type Queue { takers: List<PersonId>, waiting: Heap<(Minute, TicketId)> = Heap() 
 
 fn is_earlier(a: (Minute, TicketId), b: (Minute, TicketId)) -> Bool { a < b }
 
+spec fn times_in(heap: Heap<(Minute, TicketId)>, id: TicketId) -> Int {
+  heap.items().count(entry => entry.1 == id)
+}
+
+// How many people are working on the ticket, plus how many times it's waiting anywhere.
+spec fn Simulation.places_of(self, id: TicketId) -> Int {
+  @workers.count(worker => worker.job?.ticket == id)
+    + @queues.values().sum(queue => times_in(queue.waiting, id))
+    + times_in(@incoming, id)
+}
+
 type Simulation {
   desk: Desk,
   policy: Policy,
@@ -41,6 +52,8 @@ type Simulation {
   claim @unresolved == @tickets.count(ticket => not ticket.is_resolved())
   claim every ticket in @tickets { identical(ticket.desk, @desk) }
   claim every id, worker in @workers { worker.person.id == id and worker.person.is_staff_of(@desk) }
+  // A ticket is never in two places, such as with two people, or with the desk and the customer.
+  claim every id: TicketId { @places_of(id) <= 1 }
   // No policy can change the desk, or add, drop or rewrite a ticket.
   claim every method {
     identical(@desk, old @desk)
@@ -81,11 +94,28 @@ pub fn play(desk: Desk, policy: Policy, period: Span, scripts: [Script]) -> List
     unresolved: scripts.size,
     workers: staff.hire(desk, period.start)
       .map(person => Worker { person, free_since: period.start }),
+    incoming: openings(scripts),
   }
 
-  for id, script in scripts { simulation.incoming.push((script.opened, id), is_earlier) }
   simulation.run()
   take simulation.tickets
+}
+
+fn openings(scripts: [Script]) -> Heap<(Minute, TicketId)> {
+  claim every id: TicketId {
+    times_in(result, id) == if 0 <= id < scripts.size { 1 } else { 0 }
+  }
+
+  var heap = Heap<(Minute, TicketId)>()
+  for at, script in scripts {
+    invariant every id: TicketId {
+      times_in(heap, id) == if 0 <= id < at { 1 } else { 0 }
+    }
+
+    heap.push((script.opened, at), is_earlier)
+  }
+
+  heap
 }
 
 fn Simulation.run(edit self) {
@@ -122,6 +152,8 @@ fn Simulation.update_workers(edit self) {
 }
 
 fn Simulation.stop_job(edit self, id: PersonId, job: Job) {
+  proved require 0 <= id < @workers.size and @workers[id].job == job
+
   @workers[id].job = none
   @workers[id].free_since = @now
   @tickets[job.ticket].work(Span { start: job.since, end: @now })
@@ -133,7 +165,13 @@ fn Simulation.stop_job(edit self, id: PersonId, job: Job) {
 fn Simulation.reconsider_queue(edit self, owner: PersonId) {
   edit queue = @queues.get(:owner(owner)) else return
   waiting = replace(edit queue.waiting, Heap())
-  for (_, id) in waiting.unordered() { @pass_on(id) }
+  for at, (_, id) in waiting.unordered() {
+    invariant every other: TicketId {
+      @places_of(other) + waiting.items()[at..].count(entry => entry.1 == other) <= 1
+    }
+
+    @pass_on(id)
+  }
 }
 
 fn Simulation.hear_from_customers(edit self) {
@@ -148,6 +186,11 @@ fn Simulation.hear_from_customers(edit self) {
 
 // Leaves a ticket where whoever has to make its next move will find it.
 fn Simulation.pass_on(edit self, id: TicketId) {
+  proved require @places_of(id) == 0
+  claim every other: TicketId {
+    other == id or @places_of(other) == (old self).places_of(other)
+  }
+
   ticket = @tickets[id]
   if ticket.is_resolved() { return }
 
