@@ -38,6 +38,14 @@ spec fn Simulation.places_of(self, id: TicketId) -> Int {
     + times_in(@incoming, id)
 }
 
+// This person owns the ticket, and may work on it without a break until their workday ends.
+spec fn is_in_hand(ticket: Ticket, person: Person, since: Minute) -> Bool {
+  ticket.owner_may_work(since, person.workday.end)
+    and ticket.owner() == person.id
+    and ticket.team() == person.team
+    and person.skills.has(ticket.skill)
+}
+
 type Simulation {
   desk: Desk,
   policy: Policy,
@@ -52,6 +60,13 @@ type Simulation {
   claim @unresolved == @tickets.count(ticket => not ticket.is_resolved())
   claim every ticket in @tickets { identical(ticket.desk, @desk) }
   claim every id, worker in @workers { worker.person.id == id and worker.person.is_staff_of(@desk) }
+  claim every worker in @workers {
+    if worker.job is some(job) {
+      @now <= worker.person.workday.end
+        and @tickets.get(job.ticket) is some(ticket)
+        and is_in_hand(ticket, worker.person, job.since)
+    }
+  }
   // A ticket is never in two places, such as with two people, or with the desk and the customer.
   claim every id: TicketId { @places_of(id) <= 1 }
   // No policy can change the desk, or add, drop or rewrite a ticket.
@@ -130,6 +145,9 @@ fn Simulation.run(edit self) {
 }
 
 fn Simulation.next_event(self) -> Minute {
+  // Time never jumps over the end of a workday.
+  claim every worker in @workers { result <= worker.person.workday.end }
+
   var next = if @incoming.peek() is some((at, _)) { at } else { Int.max_value() }
   for worker in @workers { next = min(next, worker.next_event(@now)) }
   next
@@ -146,16 +164,21 @@ fn Simulation.update_workers(edit self) {
 
     // With round-the-clock hours, the next workday has already begun.
     goes_home = is_day_over and not person.is_on_shift(@now)
-    if @workers[id].job is some(job) and (goes_home or job.done_at == @now) { @stop_job(id, job) }
+    if @workers[id].job is some(job) and (goes_home or job.done_at == @now) {
+      @workers[id].job = none
+      @workers[id].free_since = @now
+      @record_work(job)
+    }
+
     if goes_home { @reconsider_queue(id) }
   }
 }
 
-fn Simulation.stop_job(edit self, id: PersonId, job: Job) {
-  proved require 0 <= id < @workers.size and @workers[id].job == job
+fn Simulation.record_work(edit self, job: Job) {
+  proved require @places_of(job.ticket) == 0
+  proved require @tickets.get(job.ticket) is some(ticket) and ticket.owner_may_work(job.since, @now)
 
-  @workers[id].job = none
-  @workers[id].free_since = @now
+  prove every worker in @workers { worker.job?.ticket != job.ticket }
   @tickets[job.ticket].work(Span { start: job.since, end: @now })
   if @tickets[job.ticket].is_resolved() { @unresolved -= 1 }
   @pass_on(job.ticket)
@@ -253,8 +276,21 @@ fn Simulation.most_urgent_route(self) -> Route? {
 fn Simulation.start_job(edit self, route: Route) {
   edit queue = @queues.get(route) else panic("the route has a queue")
   (_, id) = queue.waiting.pop(is_earlier) else panic("the queue has a ticket")
+  taker =
+    best_taker(@workers, queue.takers, @tickets[id], @now) else panic("the queue has a free taker")
+  @assign(id, taker)
+}
+
+fn Simulation.assign(edit self, id: TicketId, taker: PersonId) {
+  proved require @places_of(id) == 0
+  proved require @tickets.get(id) is some(waiting)
+    and not waiting.is_resolved()
+    and @workers.get(taker) is some(free)
+    and free.job is none
+    and waiting.can_go_to(free.person, @now)
+
+  prove every other in @workers { other.job?.ticket != id }
   edit ticket = @tickets[id]
-  taker = best_taker(@workers, queue.takers, ticket, @now) else panic("the queue has a free taker")
   edit worker = @workers[taker]
   ticket.hand_to(worker.person, @now)
   worker.job = Job { ticket: id, since: @now, done_at: @now + ticket.minutes_to_finish(taker) }
@@ -263,6 +299,7 @@ fn Simulation.start_job(edit self, route: Route) {
 // Prefers the owner, then whoever has least to reread, and then whoever has been free longest.
 fn best_taker(workers: [Worker], takers: [PersonId], ticket: Ticket, now: Minute) -> PersonId? {
   claim if result is some(taker) { ticket.can_go_to(workers[taker].person, now) }
+  claim if result is some(taker) { workers[taker].job is none and not ticket.is_resolved() }
 
   takers
     .filter(id => workers[id].job is none and ticket.can_go_to(workers[id].person, now))

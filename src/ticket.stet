@@ -28,6 +28,12 @@ pub type Ticket {
     and every at, turn in @ledger.turns { turn.move == @script.steps[at].move }
   claim @has_terms_of(@desk)
   claim every method { @script == old @script and identical(@desk, old @desk) }
+  // Nobody has worked on it for a minute outside their shift, or without its skill.
+  claim every sitting in @sittings {
+    any team: Team {
+      may_work_through(@desk, sitting.person, team, @skill, sitting.span)
+    }
+  }
   // There's no way around the rule on `hand_to`.
   claim every method except [hand_to] {
     @desk_owner == old @desk_owner and @engineer == old @engineer
@@ -48,6 +54,18 @@ spec fn Ticket.has_terms_of(self, desk: Desk) -> Bool {
     and @ledger.promise.first_reply == priority.first_reply.minutes
     and @ledger.promise.next_reply == priority.next_reply.minutes
     and @ledger.promise.resolution == priority.resolution?.minutes
+}
+
+spec fn may_work_through(desk: Desk, id: PersonId, team: Team, skill: Name, span: Span) -> Bool {
+  every minute in span.start..span.end { may_work(desk, id, team, skill, minute) }
+}
+
+// It waits for a team, and its owner there has the skill and is on shift for all of these minutes.
+pub spec fn Ticket.owner_may_work(self, start: Minute, end: Minute) -> Bool {
+  not @is_resolved()
+    and @team() is some(team)
+    and @owner() is some(owner)
+    and every minute in start..end { may_work(@desk, owner, team, @skill, minute) }
 }
 
 pub fn Ticket.new(desk: Desk, script: Script) -> Ticket {
@@ -122,6 +140,15 @@ pub fn Ticket.minutes_to_finish(self, person: PersonId) -> Int {
 // The owner catches up and then works, and makes the move if that's enough. Neither reading nor
 // work is ever lost, so even a case that takes longer than a shift to read comes to an end.
 pub fn Ticket.work(edit self, span: Span) {
+  proved require @owner_may_work(span.start, span.end)
+
+  // The sitting is written down as it happened, and any move is made as it ends.
+  claim @sittings.last() is some(sitting)
+    and @sittings == old @sittings + [sitting]
+    and sitting.span == span
+    and sitting.person == (old self).owner()
+  claim identical(@ledger, old @ledger) or @ledger.last_move == span.end
+
   person = @owner() else panic("a ticket is handed to someone before they work on it")
   if span.minutes() > @minutes_to_finish(person) { panic("a sitting ends with its step") }
 
