@@ -38,6 +38,10 @@ spec fn Simulation.places_of(self, id: TicketId) -> Int {
     + times_in(@incoming, id)
 }
 
+spec fn Simulation.is_lost(self, id: TicketId) -> Bool {
+  @tickets.get(id) is some(ticket) and not ticket.is_resolved() and @places_of(id) == 0
+}
+
 // This person owns the ticket, and may work on it without a break until their workday ends.
 spec fn is_in_hand(ticket: Ticket, person: Person, since: Minute) -> Bool {
   ticket.owner_may_work(since, person.workday.end)
@@ -57,9 +61,11 @@ type Simulation {
   queues: Map<Route, Queue> = Map(),
   incoming: Heap<(Minute, TicketId)> = Heap(),  // When customers will next write.
 }
+  // The count that ends the run is right, and the tickets and people are those of this desk.
   claim @unresolved == @tickets.count(ticket => not ticket.is_resolved())
   claim every ticket in @tickets { identical(ticket.desk, @desk) }
   claim every id, worker in @workers { worker.person.id == id and worker.person.is_staff_of(@desk) }
+  // A job's owner can't change while it runs, and the job doesn't outlast their working hours.
   claim every worker in @workers {
     if worker.job is some(job) {
       @now <= worker.person.workday.end
@@ -69,6 +75,14 @@ type Simulation {
   }
   // A ticket is never in two places, such as with two people, or with the desk and the customer.
   claim every id: TicketId { @places_of(id) <= 1 }
+  // Nor is one that's unresolved ever left nowhere.
+  claim every method {
+    if succeeds {
+      every id: TicketId {
+        if @is_lost(id) { (old self).is_lost(id) }
+      }
+    }
+  }
   // No policy can change the desk, or add, drop or rewrite a ticket.
   claim every method {
     identical(@desk, old @desk)
@@ -116,6 +130,7 @@ pub fn play(desk: Desk, policy: Policy, period: Span, scripts: [Script]) -> List
   take simulation.tickets
 }
 
+// When each ticket is opened.
 fn openings(scripts: [Script]) -> Heap<(Minute, TicketId)> {
   claim every id: TicketId {
     times_in(result, id) == if 0 <= id < scripts.size { 1 } else { 0 }
@@ -134,7 +149,10 @@ fn openings(scripts: [Script]) -> Heap<(Minute, TicketId)> {
 }
 
 fn Simulation.run(edit self) {
-  claim if succeeds { @unresolved == 0 }
+  proved require every id: TicketId { not @is_lost(id) }
+  claim if succeeds {
+    every ticket in @tickets { ticket.is_resolved() }
+  }
 
   while @unresolved > 0 {
     @now = @next_event()
@@ -177,6 +195,7 @@ fn Simulation.update_workers(edit self) {
 fn Simulation.record_work(edit self, job: Job) {
   proved require @places_of(job.ticket) == 0
   proved require @tickets.get(job.ticket) is some(ticket) and ticket.owner_may_work(job.since, @now)
+  claim if succeeds { not @is_lost(job.ticket) }
 
   prove every worker in @workers { worker.job?.ticket != job.ticket }
   @tickets[job.ticket].work(Span { start: job.since, end: @now })
@@ -191,6 +210,12 @@ fn Simulation.reconsider_queue(edit self, owner: PersonId) {
   for at, (_, id) in waiting.unordered() {
     invariant every other: TicketId {
       @places_of(other) + waiting.items()[at..].count(entry => entry.1 == other) <= 1
+    }
+
+    invariant every other: TicketId {
+      if @is_lost(other) {
+        (old self).is_lost(other) or waiting.items()[at..].count(entry => entry.1 == other) > 0
+      }
     }
 
     @pass_on(id)
@@ -210,6 +235,7 @@ fn Simulation.hear_from_customers(edit self) {
 // Leaves a ticket where whoever has to make its next move will find it.
 fn Simulation.pass_on(edit self, id: TicketId) {
   proved require @places_of(id) == 0
+  claim if succeeds { not @is_lost(id) }
   claim every other: TicketId {
     other == id or @places_of(other) == (old self).places_of(other)
   }
@@ -288,6 +314,7 @@ fn Simulation.assign(edit self, id: TicketId, taker: PersonId) {
     and @workers.get(taker) is some(free)
     and free.job is none
     and waiting.can_go_to(free.person, @now)
+  claim not @is_lost(id)
 
   prove every other in @workers { other.job?.ticket != id }
   edit ticket = @tickets[id]
