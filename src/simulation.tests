@@ -23,6 +23,15 @@ test "a ticket is rescued only if its owner would be too late" {
   expect resolved_at(patient, :rescue, [two_replies()]) == [utc("2027-02-01 09:25")]
 }
 
+test "a rescue goes by the average effort of the ticket's own topic" {
+  var patient = small_desk()
+  patient.priorities[0].next_reply = Length { minutes: 15 * 60 + 30 }
+  patient.topics.push(patient.topics[0])
+  patient.topics[1].reply_effort = Length { minutes: 21 }
+  (topic, resolved) = each((0, "2027-02-02 00:20"), (1, "2027-02-01 09:25"))
+  expect resolved_at(patient, :rescue, [Script { ..two_replies(), topic }]) == [utc(resolved)]
+}
+
 test "only a shared queue takes a ticket from an owner who is busy" {
   var pair = small_desk()
   pair.shifts[1].people = 2

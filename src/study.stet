@@ -12,6 +12,8 @@ import ./workload
 pub data Study { desk: Desk, period: Span, seed: Int }
 
 pub fn Study.new(desk: Desk, months: Int, seed: Int) -> Study {
+  claim if succeeds { identical(result.desk, desk) and result.seed == seed }
+
   Study { desk, period: calendar.months_from(desk.starts, months), seed }
 }
 

@@ -17,6 +17,7 @@ test "a seed and a run choose the tickets" {
   expect tickets == draw(example_desk(), fortnight(), 1, 1)
   expect tickets != draw(example_desk(), fortnight(), 2, 1)
   expect tickets != draw(example_desk(), fortnight(), 1, 2)
+  expect draw(example_desk(), fortnight(), 2, 1) != draw(example_desk(), fortnight(), 1, 2)
 }
 
 test "hiring, or growth in one region, leaves the other tickets as they were" {
@@ -82,6 +83,17 @@ test "the desk tries a reply before it escalates, unless one reply is all that's
   }
 
   for pair in [(0, 1), (1, 2), (1, 3), (2, 3)] { expect seen.has(pair) }
+}
+
+test "a reopened ticket needs half as many replies, and at least one" {
+  (replies, after_reopening) = each((8.0, 4.0), (1.5, 1.0))
+  var busy = small_desk()
+  busy.regions[0].tickets_per_week = 2500.0
+  busy.topics[0].replies = replies
+  busy.topics[0].reopen_percent = 50.0
+  later = draw(busy, fortnight(), 1, 1).flat_map(script => copy rounds_of(script)[1..])
+  total = later.sum(round => round.count(move => move == :reply))
+  expect is_near(total, later.size, after_reopening)
 }
 
 test "a topic that's never escalated or reopened, and takes one reply, has just that reply" {
