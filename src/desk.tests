@@ -1,4 +1,4 @@
-import ./fixtures { example_json }
+import ./fixtures { example_json, small_json }
 
 // Why the example is refused once `from` has been replaced.
 fn refusal(from: Str, to: Str) -> Text {
@@ -37,6 +37,33 @@ test "a misspelled field isn't ignored" {
 
 test "names are distinct" {
   expect refusal(`"Pune"`, `"Dublin"`) == `"shifts" has "Dublin" twice`
+  expect refusal(`"Asia"`, `"Europe"`) == `"regions" has "Europe" twice`
+  expect refusal(`"low"`, `"urgent"`) == `"priorities" has "urgent" twice`
+  expect refusal(`"skill": "billing"`, `"skill": "api"`) == `"topics" has "api" twice`
+}
+
+test "a name can be printed" {
+  expect refusal("Pune", each("", " ", `a\nb`, `\u001b[2J`))
+    == `"shifts[3].name": can't be blank or have control characters`
+}
+
+test "no list is empty" {
+  list = each("shifts", "regions", "priorities", "topics")
+  (_, some(rest)) = example_json.cut_text("\"{list}\": [") else panic("the example has that list")
+  (items, _) = rest.cut_text("\n  ]")
+  expect refusal(items, "") == "\"{list}\" can't be empty"
+}
+
+test "a field that's left out has its default" {
+  desk = parse(small_json)
+  expect desk.reopens_after.minutes == 16 * 60
+  expect desk.priorities[0].share == 1 and desk.topics[0].share == 1
+  expect desk.topics[0].reopen_percent == 0.0 and desk.topics[0].escalation is none
+}
+
+test "a topic that's never escalated needs no engineers" {
+  unstaffed = example_json.replace(`["api", "database"]`, `["api"]`)
+  expect parse(unstaffed.replace(`"percent": 30`, `"percent": 0`)) succeeds
 }
 
 test "every ticket has someone who can take it" {
