@@ -138,13 +138,14 @@ fn Sheet.add_workload(edit self, study: Study) {
   @row("open at the end", summary => fixed(ratio(summary.open_at_end, summary.by_run.size), 1))
 }
 
+fn is_overloaded(worked: Int, staffed: Int) -> Bool { 100 * worked > overloaded_percent * staffed }
+
 fn overload_warnings(study: Study, summaries: [Summary]) -> Text {
   var warnings = ""
   for index, shift in study.desk.shifts {
     var policies = List<Text>()
     for summary in summaries {
-      if 100 * summary.worked_by_shift[index]
-          > overloaded_percent * summary.staffed_by_shift[index] {
+      if is_overloaded(summary.worked_by_shift[index], summary.staffed_by_shift[index]) {
         policies.push(summary.policy.title)
       }
     }

@@ -117,3 +117,17 @@ test "a shift that can't keep up is pointed out" {
   expect cells(report, "West")[0] == "100.0%" and cells(report, "Lab")[0] == "0.0%"
   expect report.contains("West is over 95% busy under one-owner,") and not report.contains("Lab is")
 }
+
+test is_overloaded {
+  950, 1000 => false
+  951, 1000 => true
+  0, 0      => false
+}
+
+test "the report ends with what each policy means" {
+  study = Study(small_desk(), 1, 1)
+  report = render(study, study.compare(1))
+  for at, line in report.lines().last_items(Policy.all.size) {
+    expect line.starts_with("{Policy.all[at]}  ") and line.ends_with("  {Policy.all[at].meaning}")
+  }
+}

@@ -1,5 +1,7 @@
-import ./fixtures { script, small_desk }
+import ./desk { Length }
+import ./fixtures { example_desk, script, small_desk }
 import ./simulation
+import ./workload { Script }
 
 test "a story shows each wait, handover and late reply in the customer's time" {
   study = Study(small_desk(), 1, 1)
@@ -36,6 +38,32 @@ test "a story shows each wait, handover and late reply in the customer's time" {
 
     Resolved in 1d 55m: 9h 5m with the customer, 8h 40m with the desk and 7h 10m with the engineers.
     Late replies: 1 of 3. The promise to resolve it in 12h was missed.
+
+    """
+}
+
+test "a story has its own region's clock, and a promise met on the minute is kept" {
+  var described = example_desk()
+  described.priorities[1].resolution = Length { minutes: 4 * 60 }
+  study = Study(described, 1, 1)
+  slow = Script {
+    ..script("2027-02-01 17:00", [(:reply, 4 * 60)]),
+    region: 2,
+    topic: 1,
+    priority: 1,
+  }
+
+  ticket = simulation.play(study.desk, :one_owner, study.period, [slow])[0]
+  expect render(study, ticket) == """
+    From Americas, about api, with priority normal. Times are in America/New_York.
+
+    When              What happened          Waited on  For  Promise clock
+    Mon 01 Feb 12:00  The customer opens it
+    Mon 01 Feb 12:00  Denver 1 picks it up
+    Mon 01 Feb 16:00  Denver 1 replies       desk        4h             4h
+
+    Resolved in 4h: 0m with the customer, 4h with the desk and 0m with the engineers.
+    Late replies: 0 of 1. The promise to resolve it in 4h was kept.
 
     """
 }

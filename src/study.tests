@@ -1,5 +1,5 @@
 import ./desk { Length }
-import ./fixtures { example_desk, february, script, small_desk, two_replies }
+import ./fixtures { between, example_desk, february, script, small_desk, two_replies }
 
 test "a run's tickets are added up" {
   study = Study(small_desk(), 1, 1)
@@ -35,6 +35,20 @@ test "a ticket is let down once, by a late reply, a late resolution or both" {
   tally.add(simulation.play(strict, :one_owner, february(), scripts)[0])
   expect (tally.late_replies, tally.late_resolutions, tally.let_down)
     == (late_replies, late_resolutions, let_down)
+}
+
+test "a ticket that's resolved just as the months end isn't in the backlog" {
+  (effort, backlog) = each((30, 0), (31, 1))
+  study = Study {
+    desk: small_desk(),
+    period: between("2027-02-01 00:00", "2027-02-01 09:30"),
+    seed: 1,
+  }
+
+  scripts = [script("2027-02-01 09:00", [(:reply, effort)])]
+  var summary = Summary(study.desk, :one_owner)
+  summary.add_run(study, simulation.play(study.desk, :one_owner, study.period, scripts))
+  expect summary.open_at_end == backlog
 }
 
 test "every policy resolves the same tickets, even on a desk that can't keep up" {

@@ -13,3 +13,11 @@ code=0
 "$PROGRAM" compare missing.json 2> err || code=$?
 test "$code" = 2
 grep -q 'no such file or folder' err
+
+# Output that can't be written has an exit code of its own.
+if [ -c /dev/full ]; then
+  code=0
+  "$PROGRAM" compare "$desk" > /dev/full 2> err || code=$?
+  test "$code" = 3
+  grep -q 'the output is incomplete' err
+fi
