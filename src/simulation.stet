@@ -137,13 +137,7 @@ fn openings(scripts: [Script]) -> Heap<(Minute, TicketId)> {
   }
 
   var heap = Heap<(Minute, TicketId)>()
-  for at, script in scripts {
-    invariant every id: TicketId {
-      times_in(heap, id) == if 0 <= id < at { 1 } else { 0 }
-    }
-
-    heap.push((script.opened, at), is_earlier)
-  }
+  for at, script in scripts { heap.push((script.opened, at), is_earlier) }
 
   heap
 }

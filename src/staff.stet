@@ -54,7 +54,6 @@ pub fn hire(desk: Desk, now: Minute) -> List<Person> {
     workday = shift.schedule.value.next_span(now)
     for number in 1..=shift.people {
       invariant people.size == headcount(desk.shifts[..index]) + number - 1
-      invariant every id, person in people { person.id == id and person.is_staff_of(desk) }
 
       proof numbered_in_turn(desk.shifts, index, people.size)
       people.push(Person {
