@@ -32,7 +32,12 @@ pub fn months_from(first: time.Date, months: Int) -> Span {
   Span { start: minute_of(first.start_of_day()), end: minute_of(last.start_of_day()) }
 }
 
-fn minute_of(moment: Moment) -> Minute { moment.seconds().floor_div(60) }
+fn minute_of(moment: Moment) -> Minute {
+  claim 0 <= moment.seconds() - 60 * result < 60
+
+  moment.seconds().floor_div(60)
+}
+
 fn moment_of(minute: Minute) -> Moment { Moment.from_seconds(minute * 60) }
 
 pub type TimeZone { name: Text, rules: zone.Zone }

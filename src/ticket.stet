@@ -87,6 +87,9 @@ pub fn Ticket.step(self) -> Step { @script.steps[@ledger.turns.size] }
 
 // The team that has to make the next move, or none if the customer has to.
 pub fn Ticket.team(self) -> Team? {
+  claim (result == :desk) == (@step().move is :reply | :escalate)
+  claim (result == :engineers) == (@step().move == :investigate)
+
   match @step().move.party {
     :customer => none
     :desk => :desk
