@@ -13,7 +13,8 @@
    engineers.
 2. The promise clock stops while the customer owes a reply, and runs at all other times.
 3. A handover never resets the promise clock.
-4. A ticket is only handed to someone who is on shift and has the skill that it needs.
+4. A ticket is only handed to someone who is on shift and has the skill that it needs, and only
+   such a person works on it. No two people have it at once.
 5. The comparison is fair: every policy gets the same tickets, and plays each of them to its end.
 6. The same desk and seed give the same report.
 
@@ -23,6 +24,7 @@
   promise, and its clock goes on from where it stopped.
 - New tickets arrive from midnight UTC on `starts` until the months are over. The run then goes on,
   with no new tickets, until all are resolved. It begins with no backlog.
+- A month from the 31st runs to the last day of a shorter month.
 - Tickets arrive at random during their region's hours. Efforts, answers and numbers of replies vary
   around their averages, by a gamma distribution of shape 2.
 - A reopened ticket needs half as many replies on average, and at least one. It has the same chances

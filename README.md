@@ -72,17 +72,40 @@ have the ticket, and stops while the customer has it. [NOTES.md](NOTES.md) has t
 
 ## What's proved, and what's tested
 
-Proved, for every input:
-- Each minute from a ticket's opening to its latest move is charged to exactly one party, and the
-  three parties' totals over many tickets add up to those tickets' lives.
-- The promise clock counts all of those minutes but the customer's. A reply or a resolution counts
-  as late exactly when that clock ran longer for it than was promised.
-- A handover leaves the clock as it was, and no work on a ticket turns it back.
-- A ticket is only handed to someone who has its skill, is in the team that it's waiting for, and is
-  within their workday. Working out those workdays from time zones is only tested.
+The proofs are about the tickets as they're played, for every desk, seed and policy. They stop short
+of the printed text, and they don't show that a run finishes or never panics.
+
+Proved:
+- **Whose minute it is.** Each minute from a ticket's opening to its latest move is charged to exactly
+  one party: the one whose move the ticket was waiting for. Over many tickets, each party's minutes go
+  to its own total, and the three totals add up to those tickets' lives.
+- **The promise clock.** It counts all of those minutes but the customer's. A reply or a resolution
+  counts as late exactly when that clock ran longer for it than the ticket's own priority promises.
+  A handover leaves the clock as it was, and no work on a ticket turns it back.
+- **Who gets a ticket.** It's only handed to someone whose shift has its topic's skill, is in the team
+  that it's waiting for, and is at work at that minute of the simulation. The same goes for every
+  minute that anyone works on it.
+- **When a shift is at work.** That's only between its local start and end, beginning on one of its
+  days. A local time means the first instant when the zone's clocks show it, in the years 1 to 9998.
+  The zones' rules are taken on trust from the time zone library.
+- **Where a ticket is.** It's never with two people, or both worked on and waiting, and an unresolved
+  one never drops out of the queues.
+- **A fair comparison.** A run that finishes has just the tickets that were drawn for its seed and
+  number, whatever the policy, and each has made all of its moves. Each policy's summary has the same
+  runs, and the life of every ticket in them.
+
+The compiler also checks that the program never reads the clock or the system's random numbers.
+
+Checked at run time, where a failure would stop the program:
+- A conversation ends with a reply, and no move is dated before the one that it follows.
+- Nobody works on a step for longer than it needs.
 
 Only tested:
 - Which person each policy picks, when each move is made, and what rereading costs. These are
-  compared with a separate model that lives through every minute, on generated desks.
-- That every policy gets the same tickets and resolves them all, and that a seed repeats its report.
-- Reading the file, the averages of the drawn tickets, and the figures that the commands print.
+  compared with a separate model that lives through every minute, on generated desks in UTC.
+- That runs finish, even on a swamped desk, and that nobody works on two tickets at once.
+- That no working hours are left out, and what a local time means when the clocks skip it.
+- The drawn tickets: when they arrive, their averages and spread, and where an escalation falls.
+- Reading the file and the options, and that a seed repeats its report.
+- The figures that the commands print, including those by priority, region and shift. A script works
+  most of the report out again from the CSV, and checks a story against its row.
