@@ -70,6 +70,7 @@ pub spec fn Ticket.owner_may_work(self, start: Minute, end: Minute) -> Bool {
 
 pub fn Ticket.new(desk: Desk, script: Script) -> Ticket {
   claim result.script == script and identical(result.desk, desk)
+  claim result.desk_owner is none and result.engineer is none
 
   Ticket {
     desk: proof_only(desk),
@@ -116,6 +117,8 @@ pub fn Ticket.hand_to(edit self, person: Person, now: Minute) {
   // The desk's own file has to agree, so a Person with the wrong skills or hours won't do.
   proved require may_work(@desk, person.id, person.team, @skill, now)
   claim @owner() == person.id
+  claim person.team == :desk or @desk_owner == old @desk_owner
+  claim person.team == :engineers or @engineer == old @engineer
 
   // The promise clock, and so the time that the reply is due, are as they were.
   claim identical(@ledger, old @ledger)
