@@ -1,5 +1,6 @@
+import format { Flat }
 import ./desk { Length }
-import ./fixtures { february, script, small_desk, two_replies, utc }
+import ./fixtures { february, schedule, script, small_desk, two_replies, utc }
 
 fn resolved_at(desk: Desk, policy: Policy, scripts: [Script]) -> List<Minute> {
   play(desk, policy, february(), scripts).map(ticket => ticket.ledger.last_move)
@@ -49,6 +50,21 @@ test "work that's unfinished at the end of a shift waits, or is handed on" {
   late = script("2027-02-01 07:50", [(:reply, 30)])
   expect resolved_at(small_desk(), :one_owner, [late]) == [utc("2027-02-02 00:20")]
   expect resolved_at(small_desk(), :follow_the_sun, [late]) == [utc("2027-02-01 08:30")]
+}
+
+test "an owner who works through midnight keeps a ticket that comes back at midnight" {
+  var nonstop = small_desk()
+  nonstop.shifts[1].schedule = Flat(schedule("UTC", "mon-sun", "00:00-24:00"))
+  if each(false, true) { nonstop.shifts.reverse() }
+
+  // The engineer reports back at 00:00. West is busy until 00:10, and East has just come in.
+  scripts = [
+    script("2027-02-01 22:50", [(:escalate, 10), (:investigate, 50), (:reply, 10)]),
+    script("2027-02-01 23:30", [(:reply, 40)]),
+  ]
+
+  ticket = play(nonstop, :follow_the_sun, february(), scripts)[0]
+  expect ticket.handovers == 0 and ticket.ledger.last_move == utc("2027-02-02 00:20")
 }
 
 test "a ticket waits if those on shift lack its skill" {
