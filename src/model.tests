@@ -285,14 +285,18 @@ fn outcome_of(played: Ticket) -> Outcome {
   }
 }
 
+fn World.expect_agreement(self, policy: Policy, scripts: [Script]) {
+  week = between("2027-02-01 00:00", "2027-02-08 00:00")
+  played = simulation.play(@desk(), policy, week, scripts)
+  expect played.map(outcome_of) == @play(policy, scripts)
+}
+
 fn expect_agreement(seed: Int, policy: Policy) {
   var rng = random.new(seed)
   world = draw_world(edit rng)
   grain = [1, 30][rng.below(2)]
   scripts = List.filled_by(rng.between(1, 10), _ => draw_script(edit rng, grain))
-  week = between("2027-02-01 00:00", "2027-02-08 00:00")
-  played = simulation.play(world.desk(), policy, week, scripts)
-  expect played.map(outcome_of) == world.play(policy, scripts)
+  world.expect_agreement(policy, scripts)
 }
 
 test "the same people work the same minutes as in the model" (seed: Int, policy: Policy) {
@@ -303,4 +307,34 @@ test "the same people work the same minutes as in the model" (seed: Int, policy:
 test "the model agrees on a fixed set of desks" {
   set_time_limit(120s)
   expect_agreement(each(100..160), each(Policy.all))
+}
+
+// Every workday begins or ends at midnight, or both. Tickets come in the hours before it, and move
+// only on the hour or the half hour.
+fn expect_agreement_at_midnight(seed: Int, policy: Policy) {
+  var rng = random.new(seed)
+  var world = World { ..draw_world(edit rng), base: 0, per_reply: 0 }
+  for edit agent in world.agents {
+    (from, length) = [(0, 24), (0, 24), (0, 12), (12, 12)][rng.below(4)]
+    agent.hours = Hours { from, length, days: 7 }
+  }
+
+  for edit hours in world.regions { hours = Hours { from: 0, length: 24, days: 7 } }
+  scripts = List.filled_by(8, _ => {
+    var script = draw_script(edit rng, 30)
+    script.opened = monday + day - 30 * rng.below(8)
+    if script.steps[0].move == :reply {
+      script.steps.insert(0, Step { move: :investigate, effort: 30 })
+      script.steps.insert(0, Step { move: :escalate, effort: 30 })
+    }
+
+    script
+  })
+
+  world.expect_agreement(policy, scripts)
+}
+
+test "the model agrees when workdays, jobs and customers' waits end in the same minute" {
+  set_time_limit(120s)
+  expect_agreement_at_midnight(each(0..100), each(Policy.all))
 }

@@ -24,6 +24,9 @@ pub Policy is FromText {
 // Whether a ticket that needs work waits for its owner, or goes to the shared queue. `start_by` is
 // when work has to start for a reply of the usual length to be on time.
 pub fn Policy.waits_for(self, owner: Person, now: Minute, start_by: Minute) -> Bool {
+  // A workday that's over can't say whether its owner is at work, or when they'll be back.
+  proved require now < owner.workday.end
+
   match self {
     :one_owner | :local_owner => true
     :rescue => owner.is_on_shift(now) or owner.workday.start <= start_by
