@@ -42,9 +42,20 @@ spec fn Simulation.is_lost(self, id: TicketId) -> Bool {
   @tickets.get(id) is some(ticket) and not ticket.is_resolved() and @places_of(id) == 0
 }
 
-// This person owns the ticket, and may work on it without a break until their workday ends.
-spec fn is_in_hand(ticket: Ticket, person: Person, since: Minute) -> Bool {
-  ticket.owner_may_work(since, person.workday.end)
+// Everyone's workday is the one in progress, or else the next.
+spec fn Simulation.has_current_workdays(self) -> Bool {
+  every worker in @workers { @now < worker.person.workday.end }
+}
+
+// Nobody has a job while they wait for their workday to start.
+spec fn Simulation.has_no_overtime(self) -> Bool {
+  every worker in @workers { worker.job is none or worker.person.workday.start <= @now }
+}
+
+// This person owns the ticket, and may work on it without a break until their workday ends, or
+// until now if they have just gone home.
+spec fn is_in_hand(ticket: Ticket, person: Person, since: Minute, now: Minute) -> Bool {
+  ticket.owner_may_work(since, if person.workday.start <= now { person.workday.end } else { now })
     and ticket.owner() == person.id
     and ticket.team() == person.team
     and person.skills.has(ticket.skill)
@@ -70,7 +81,7 @@ type Simulation {
     if worker.job is some(job) {
       @now <= worker.person.workday.end
         and @tickets.get(job.ticket) is some(ticket)
-        and is_in_hand(ticket, worker.person, job.since)
+        and is_in_hand(ticket, worker.person, job.since, @now)
     }
   }
   // A ticket is never in two places, such as with two people, or with the desk and the customer.
@@ -88,6 +99,13 @@ type Simulation {
     identical(@desk, old @desk)
       and @tickets.size == old @tickets.size
       and every id, ticket in @tickets { ticket.script == (old @tickets)[id].script }
+  }
+  // Once a minute's workdays and jobs have ended, nothing else in that minute unsettles them.
+  claim every method except [run, end_workdays] {
+    if (old self).has_current_workdays() { @has_current_workdays() }
+  }
+  claim every method except [run, end_workdays] {
+    if (old self).has_no_overtime() { @has_no_overtime() }
   }
   // Only `run` moves the time on, and all that's done to a ticket is done at that time.
   claim every method except [run] { @now == old @now }
@@ -144,13 +162,21 @@ fn openings(scripts: [Script]) -> Heap<(Minute, TicketId)> {
 
 fn Simulation.run(edit self) {
   proved require every id: TicketId { not @is_lost(id) }
+  proved require @has_no_overtime()
   claim if succeeds {
     every ticket in @tickets { ticket.is_resolved() }
   }
 
   while @unresolved > 0 {
+    invariant @has_no_overtime()
+
     @now = @next_event()
-    @update_workers()
+
+    // Everyone's hours come first, since where a ticket goes next depends on its owner's.
+    gone_home = @end_workdays()
+    @end_jobs()
+    for owner in gone_home { @reconsider_queue(owner) }
+
     @hear_from_customers()
     while @most_urgent_route() is some(route) { @start_job(route) }
   }
@@ -165,28 +191,42 @@ fn Simulation.next_event(self) -> Minute {
   next
 }
 
-// Ends the jobs and the workdays that end now.
-fn Simulation.update_workers(edit self) {
+// Ends the workdays that end now, and returns who has gone home.
+fn Simulation.end_workdays(edit self) -> List<PersonId> {
+  proved require every worker in @workers { @now <= worker.person.workday.end }
+  claim if succeeds { @has_current_workdays() }
+
+  var gone_home = List<PersonId>()
   for id in 0..@workers.size {
     edit person = @workers[id].person
-    is_day_over = person.workday.end == @now
-    if is_day_over {
+    if person.workday.end == @now {
       person.workday = @desk.shifts[person.shift].schedule.value.next_span(@now)
-    }
 
-    // With round-the-clock hours, the next workday has already begun.
-    goes_home = is_day_over and not person.is_on_shift(@now)
-    if @workers[id].job is some(job) and (goes_home or job.done_at == @now) {
+      // With round-the-clock hours, the next workday has already begun.
+      if not person.is_on_shift(@now) { gone_home.push(id) }
+    }
+  }
+
+  gone_home
+}
+
+// Ends the jobs that are done, and those of people who have gone home.
+fn Simulation.end_jobs(edit self) {
+  proved require @has_current_workdays()
+  claim if succeeds { @has_no_overtime() }
+
+  for id in 0..@workers.size {
+    job = @workers[id].job else continue
+    if job.done_at == @now or not @workers[id].person.is_on_shift(@now) {
       @workers[id].job = none
       @workers[id].free_since = @now
       @record_work(job)
     }
-
-    if goes_home { @reconsider_queue(id) }
   }
 }
 
 fn Simulation.record_work(edit self, job: Job) {
+  proved require @has_current_workdays()
   proved require @places_of(job.ticket) == 0
   proved require @tickets.get(job.ticket) is some(ticket) and ticket.owner_may_work(job.since, @now)
   claim if succeeds { not @is_lost(job.ticket) }
@@ -199,6 +239,8 @@ fn Simulation.record_work(edit self, job: Job) {
 
 // Asks the policy again about each ticket that's waiting for this owner.
 fn Simulation.reconsider_queue(edit self, owner: PersonId) {
+  proved require @has_current_workdays()
+
   edit queue = @queues.get(:owner(owner)) else return
   waiting = replace(edit queue.waiting, Heap())
   for at, (_, id) in waiting.unordered() {
@@ -217,6 +259,8 @@ fn Simulation.reconsider_queue(edit self, owner: PersonId) {
 }
 
 fn Simulation.hear_from_customers(edit self) {
+  proved require @has_current_workdays()
+
   while @incoming.peek() is some((at, id)) and at == @now {
     @incoming.pop(is_earlier)
 
@@ -228,6 +272,7 @@ fn Simulation.hear_from_customers(edit self) {
 
 // Leaves a ticket where whoever has to make its next move will find it.
 fn Simulation.pass_on(edit self, id: TicketId) {
+  proved require @has_current_workdays()
   proved require @places_of(id) == 0
   claim if succeeds { not @is_lost(id) }
   claim every other: TicketId {
@@ -249,6 +294,8 @@ fn Simulation.pass_on(edit self, id: TicketId) {
 }
 
 fn Simulation.route_for(self, ticket: Ticket, team: Team) -> Route {
+  proved require @has_current_workdays()
+
   if ticket.owner() is some(owner) {
     // A real desk can't know how long this step will take, so the policy only gets the average.
     start_by = ticket.ledger.reply_due() - @desk.topics[ticket.script.topic].usual_work(team)
