@@ -18,12 +18,19 @@ def cpu_seconds(policy, months):
 
 def expect_steady(policy):
     # Eight times the months should take about 8 times as long, and not 64.
-    short, long = cpu_seconds(policy, 3), cpu_seconds(policy, 24)
-    assert long < 24 * short, f"{policy}: {short:.2f}s for 3 months, and {long:.2f}s for 24"
+    # A busy machine only ever adds time, so the long run's best of three counts.
+    limit = 24 * cpu_seconds(policy, 3)
+    is_steady = any(cpu_seconds(policy, 24) < limit for _ in range(3))
+    assert is_steady, f"{policy}: 24 months took over {limit:.2f}s"
 
 
 desk = json.loads(EXAMPLE.read_text())
 for region in desk["regions"]:
     region["tickets_per_week"] *= 8
-Path("desk.json").write_text(json.dumps(desk))
-expect_steady("one-owner")
+
+# With a century to reply, tickets pile up behind their owners under rescue too.
+patient = [{"name": "patient", "first_reply": "100y", "next_reply": "100y"}]
+for priorities in (desk["priorities"], patient):
+    Path("desk.json").write_text(json.dumps({**desk, "priorities": priorities}))
+    for policy in ("one-owner", "local-owner", "rescue", "follow-the-sun", "shared-queue"):
+        expect_steady(policy)
