@@ -104,6 +104,12 @@ pub data Desk {
 
 pub Desk is Json
 
+pub fn Desk.most_usual_work(self, team: Team) -> Int {
+  claim every topic in @topics { topic.usual_work(team) <= result }
+
+  @topics.map(topic => topic.usual_work(team)).max() else panic("a desk has topics")
+}
+
 pub data Invalid { message: Text }
 
 pub fn parse(source: [u8]) -> Desk {

@@ -35,6 +35,13 @@ pub fn Policy.waits_for(self, owner: Person, now: Minute, start_by: Minute) -> B
   }
 }
 
+// If a ticket waits for its owner, so does any with more time to spare. The simulation relies on
+// this to leave an owner's whole queue alone.
+pub proof fn less_urgent_waits(policy: Policy, owner: Person, now: Minute, a: Minute, b: Minute) {
+  require now < owner.workday.end and a <= b
+  claim if policy.waits_for(owner, now, a) { policy.waits_for(owner, now, b) }
+}
+
 // The desk shifts with this skill that share at least half as much of the region's hours as the
 // best of them does. If none shares any, that's all of them.
 pub fn local_shifts(desk: Desk, region: Region, skill: Str, period: Span) -> List<Int> {

@@ -241,7 +241,13 @@ fn Simulation.record_work(edit self, job: Job) {
 fn Simulation.reconsider_queue(edit self, owner: PersonId) {
   proved require @has_current_workdays()
 
+  person = @workers[owner].person
   edit queue = @queues.get(:owner(owner)) else return
+
+  // A backlog is too long to go through every evening, unless some of it might be let go.
+  (soonest, _) = queue.waiting.peek() else return
+  if @policy.waits_for(person, @now, soonest - @desk.most_usual_work(person.team)) { return }
+
   waiting = replace(edit queue.waiting, Heap())
   for at, (_, id) in waiting.unordered() {
     invariant every other: TicketId {

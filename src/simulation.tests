@@ -33,6 +33,23 @@ test "a rescue goes by the average effort of the ticket's own topic" {
   expect resolved_at(patient, :rescue, [Script { ..two_replies(), topic }]) == [utc(resolved)]
 }
 
+test "an owner who goes home leaves a slow ticket to be rescued, though one due sooner can wait" {
+  var patient = small_desk()
+  patient.priorities[0].next_reply = Length { minutes: 17 * 60 }
+  patient.topics.push(patient.topics[0])
+  patient.topics[1].reply_effort = Length { minutes: 60 }
+
+  // The customers answer at 07:30 and 07:40, but East is busy with a third until going home.
+  scripts = [
+    script("2027-02-01 07:00", [(:reply, 5), (:answer, 25), (:reply, 5)]),
+    Script { ..script("2027-02-01 07:05", [(:reply, 5), (:answer, 30), (:reply, 5)]), topic: 1 },
+    script("2027-02-01 07:10", [(:reply, 50)]),
+  ]
+
+  expect resolved_at(patient, :rescue, scripts)
+    == [utc("2027-02-02 00:05"), utc("2027-02-01 08:20"), utc("2027-02-01 08:00")]
+}
+
 test "only a shared queue takes a ticket from an owner who is busy" {
   var pair = small_desk()
   pair.shifts[1].people = 2
