@@ -72,18 +72,36 @@ pub type Tally {
 }
   // Adding up loses no minute, and counts none twice.
   claim @with_customer + @with_desk + @with_engineers == @lives.sum()
-  // No miss is hidden: each late resolution lets a ticket down, and late replies let some down.
+  // Each late resolution lets a ticket down, and late replies let some down.
   claim 0 <= @late_resolutions <= @let_down <= @lives.size
   claim if @late_replies > 0 { @let_down > 0 }
   claim @late_resolutions <= @promised_resolutions
 
 pub fn Tally.tickets(self) -> Int { @lives.size }
 
+spec fn has_late_resolution(ticket: Ticket) -> Bool {
+  ticket.ledger.promise.resolution is some(limit) and ticket.ledger.promise_clock > limit
+}
+
+// It's `earlier` with these tickets added. A party's minutes go to its own total, and no missed
+// promise is hidden or made up.
+spec fn Tally.adds_to(self, earlier: Tally, tickets: [Ticket]) -> Bool {
+  @with_customer == earlier.with_customer + tickets.sum(one => one.ledger.with_customer)
+    and @with_desk == earlier.with_desk + tickets.sum(one => one.ledger.with_desk)
+    and @with_engineers == earlier.with_engineers + tickets.sum(one => one.ledger.with_engineers)
+    and @replies == earlier.replies + tickets.sum(one => one.ledger.replies)
+    and @late_replies == earlier.late_replies + tickets.sum(one => one.ledger.late_replies)
+    and @promised_resolutions
+      == earlier.promised_resolutions
+        + tickets.count(one => one.ledger.promise.resolution is not none)
+    and @late_resolutions == earlier.late_resolutions + tickets.count(has_late_resolution)
+    and @let_down
+      == earlier.let_down
+        + tickets.count(one => one.ledger.late_replies > 0 or has_late_resolution(one))
+}
+
 fn Tally.add(edit self, ticket: Ticket) {
-  // A party's minutes go to its own total.
-  claim @with_customer == old @with_customer + ticket.ledger.with_customer
-    and @with_desk == old @with_desk + ticket.ledger.with_desk
-    and @with_engineers == old @with_engineers + ticket.ledger.with_engineers
+  claim @adds_to(old self, [ticket])
 
   ledger = ticket.ledger
   @lives.push(ledger.life().minutes())
@@ -116,6 +134,8 @@ pub type Summary {
   claim @all.lives == @by_run.flat_map(run => run.lives)
 
 fn Summary.new(desk: Desk, policy: Policy) -> Summary {
+  claim result.all == Tally {}
+
   Summary {
     policy,
     by_region: desk.regions.map(_ => Tally {}),
@@ -132,6 +152,8 @@ fn Summary.add_run(edit self, study: Study, tickets: [Ticket]) {
       and added.lives == lives_of(tickets)
   }
 
+  claim if succeeds { @all.adds_to(old @all, tickets) }
+
   for index, shift in study.desk.shifts {
     @staffed_by_shift[index] += shift.people * shift.schedule.value.minutes_in(study.period)
   }
@@ -140,6 +162,7 @@ fn Summary.add_run(edit self, study: Study, tickets: [Ticket]) {
   var run = Tally {}
   for at, ticket in tickets {
     invariant run.lives == lives_of(tickets[..at])
+    invariant @all.adds_to(old @all, tickets[..at])
 
     run.add(ticket)
     @all.add(ticket)
