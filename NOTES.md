@@ -7,6 +7,12 @@
   what the engineers found, so the clock runs all that while.
 - Whose is the time between a resolution and a reopening? Here it's the customer's, and days to
   resolution run to the last resolution.
+- Should a ticket that was let go, and that nobody has taken, wait for its owner again once they're
+  back? Here it doesn't. If it did, the example's `follow-the-sun` would have 1.39 handovers a ticket
+  in place of 1.67, and take 2.46 days in place of 2.49.
+- How large can a desk be? Here nothing is refused for its size, so a billion people, tickets or
+  replies use up the memory. A run's time grows with people times tickets: about a second for 280
+  people, and two minutes for 5,600.
 
 ## Rules that must always hold
 1. Every minute of a ticket's life belongs to exactly one party: the customer, the desk or the
@@ -37,6 +43,7 @@
   promise is measured, but doesn't affect the order or cause a rescue.
 - Among the free people who may take a ticket, it goes to its owner, then to whoever has least to
   reread, and then to whoever has been free longest. Whoever takes it becomes its owner.
+- Someone whose workday runs straight into the next, as with `00:00-24:00`, stays on shift.
 - A ticket that its policy lets go waits in a shared queue until someone takes it. If that's its
   owner again, it isn't a handover. Nor is an escalation, or the return from one.
 - Reading and half-done work are never lost. Someone who returns to a case rereads only the replies

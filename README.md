@@ -35,7 +35,7 @@ To see where the time went, list one run's tickets as CSV, and ask for the story
 Each command takes `--months` (3) and `--seed` (1). `compare` takes `--runs` (10), and the others
 `--run` (1). A ticket keeps its number for the same file, months, seed and run. The exit code is 1
 for a desk that can't be played or a ticket that doesn't exist, 2 for a wrong command line or a file
-that can't be read, and 3 if output was lost.
+that can't be read, 3 if the results couldn't be written, and 141 if a pipe's reader went away.
 
 ## The policies
 
@@ -48,6 +48,9 @@ that can't be read, and 3 if output was lost.
 | `shared-queue` | Its owner if they're free, and otherwise anyone who is. |
 
 An escalated ticket has an owner among the engineers too, under the same policy.
+
+Once `rescue` or `follow-the-sun` has let a ticket go, it isn't kept for its owner, even if they come
+back before anyone takes it. So after a weekend it may go to a teammate while its owner is at work.
 
 ## The desk's file
 
@@ -65,7 +68,8 @@ Start from [examples/three-sites.json](examples/three-sites.json). A field in br
 
 A schedule is a `zone` (`Europe/Dublin`), `days` (`mon-fri`, `sun-thu` or `sat,sun`) and `hours`
 (`09:00-17:30`, `22:00-06:00` or `00:00-24:00`). Lengths of time look like `45m`, `1h30m` or `2d`,
-where a day is 24 hours. Shares are whole-number weights, and 1 by default.
+where a day is 24 hours. Shares are whole-number weights, and 1 by default. Name a zone by its city:
+`EST`, `MST` and `GMT` are accepted, but have no daylight saving time.
 
 Promises are measured on the promise clock. It runs day and night while the desk or the engineers
 have the ticket, and stops while the customer has it. [NOTES.md](NOTES.md) has the finer rules.
@@ -81,7 +85,8 @@ Proved:
   to its own total, and the three totals add up to those tickets' lives.
 - **The promise clock.** It counts all of those minutes but the customer's. A reply or a resolution
   counts as late exactly when that clock ran longer for it than the ticket's own priority promises.
-  A handover leaves the clock as it was, and no work on a ticket turns it back.
+  A handover leaves the clock as it was, and no work on a ticket turns it back. Adding a run to a
+  policy's totals adds exactly its tickets' late replies and late resolutions.
 - **Who gets a ticket.** It's only handed to someone whose shift has its topic's skill, is in the team
   that it's waiting for, and is at work at that minute of the simulation. The same goes for every
   minute that anyone works on it.
@@ -103,7 +108,8 @@ Checked at run time, where a failure would stop the program:
 Only tested:
 - Which person each policy picks, when each move is made, and what rereading costs. These are
   compared with a separate model that lives through every minute, on generated desks in UTC.
-- That runs finish, even on a swamped desk, and that nobody works on two tickets at once.
+- That runs finish, even on a swamped desk, in a time that grows in step with their months.
+- That nobody works on two tickets at once.
 - That no working hours are left out, and what a local time means when the clocks skip it.
 - The drawn tickets: when they arrive, their averages and spread, and where an escalation falls.
 - Reading the file and the options, and that a seed repeats its report.
