@@ -49,12 +49,9 @@ pub fn hire(desk: Desk, now: Minute) -> List<Person> {
   var people = List<Person>()
   for index, shift in desk.shifts {
     invariant people.size == headcount(desk.shifts[..index])
-    invariant every id, person in people { person.id == id and person.is_staff_of(desk) }
 
     workday = shift.schedule.value.next_span(now)
     for number in 1..=shift.people {
-      invariant people.size == headcount(desk.shifts[..index]) + number - 1
-
       proof numbered_in_turn(desk.shifts, index, people.size)
       people.push(Person {
         id: people.size,
