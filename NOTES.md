@@ -1,28 +1,22 @@
 # Notes
 
 ## Open questions about the spec
-- Do promises count nights and weekends? Here they do, since the spec stops the clock only for the
-  customer. A desk that promises "8 business hours" can't say so yet.
-- Is an escalation a response? Here it isn't. The customer has no answer until the desk passes on
-  what the engineers found, so the clock runs all that while.
-- Whose is the time between a resolution and a reopening? Here it's the customer's, and days to
-  resolution run to the last resolution.
-- Should a ticket that was let go, and that nobody has taken, wait for its owner again once they're
-  back? Here it doesn't. If it did, the example's `follow-the-sun` would have 1.39 handovers a ticket
-  in place of 1.67, and take 2.46 days in place of 2.49.
-- How large can a desk be? Here nothing is refused for its size, so a billion people, tickets or
-  replies use up the memory. A run's time grows with people times tickets: about a second for 280
-  people, and two minutes for 5,600.
+- Should `one-owner` and `local-owner` cover for an owner who is on holiday? Here they don't, however
+  long it is. If a ticket waits for someone whose holidays never end, the whole run is refused, since
+  it doesn't fit in the calendar.
 
 ## Rules that must always hold
-1. Every minute of a ticket's life belongs to exactly one party: the customer, the desk or the
-   engineers.
-2. The promise clock stops while the customer owes a reply, and runs at all other times.
+1. Every minute of a ticket's life, nights and holidays included, belongs to exactly one party: the
+   customer, the desk or the engineers.
+2. The promise clock stops while the customer owes a reply. At all other times an `always` clock
+   runs, and a `business` clock counts every business minute and no other.
 3. A handover never resets the promise clock.
 4. A ticket is only handed to someone who is on shift and has the skill that it needs, and only
-   such a person works on it. No two people have it at once.
+   such a person works on it. Nobody is on shift in hours that a holiday dropped. No two people have
+   it at once.
 5. The comparison is fair: every policy gets the same tickets, and plays each of them to its end.
 6. The same desk and seed give the same report.
+7. A region's holidays only leave out the tickets that would have opened in the dropped hours.
 
 ## Other rules that a user would notice
 - A party's waiting includes the time that it spends working on the ticket. Days are 24 hours.
@@ -38,7 +32,7 @@
 - An escalation takes a reply's effort to write up. It comes after the desk's first try at a reply,
   unless one reply is all that the ticket needs.
 - People work on one ticket at a time, and only the end of their shift interrupts them. There's no
-  overtime, and there are no breaks or holidays.
+  overtime, and there are no breaks.
 - The ticket whose reply is due soonest is taken first, and the older one in a tie. The resolution
   promise is measured, but doesn't affect the order or cause a rescue.
 - Among the free people who may take a ticket, it goes to its owner, then to whoever has least to
@@ -49,8 +43,11 @@
 - Reading and half-done work are never lost. Someone who returns to a case rereads only the replies
   that they missed. Engineers reread too, so even `one-owner` has some rereading.
 - `rescue` judges "in time" by the topic's average effort, and doesn't look at the owner's queue.
+  That effort is real time, even for a business ticket.
 - Under `local-owner`, a desk shift with the skill is local if it shares at least half as many of the
-  region's hours as the best such shift does.
+  region's hours as the best such shift does. That's over the months of new tickets, less the
+  holidays of both.
 - Hours that run past midnight belong to the day on which they start. A local time that happens twice
   means the first, and one that's skipped moves forward with the clocks.
 - "Time spent busy" covers only the months of new tickets. Above 95%, the report warns of it.
+- A business promise in weeks or years is refused like one in days, and so is `0d4h`.
