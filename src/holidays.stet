@@ -1,0 +1,59 @@
+// The local dates on which a schedule's hours don't start.
+import time
+import ./range_set { RangeSet }
+
+// Both ends are included.
+pub data Holiday { first: time.Date, last: time.Date } where first <= last
+
+pub Holiday is Shown {
+  fn text(self) -> Text { "{@first}..{@last}" }
+}
+
+pub Holiday is FromText {
+  misfit = "must be a date, or a range of dates in order, such as 2027-12-24..2028-01-02"
+
+  fn read(text: Str) -> Holiday? {
+    (from, to) = text.cut_text("..")
+    first = try time.Date.parse(from)
+    last = try time.Date.parse(to else from)
+    if first <= last { Holiday { first, last } } else { none }
+  }
+}
+
+spec fn is_in_any(listed: [Holiday], day: Int) -> Bool {
+  any holiday in listed {
+    holiday.first.day_number() <= day <= holiday.last.day_number()
+  }
+}
+
+// `days` has the same dates by their numbers, so that long or many holidays are quick to skip.
+pub type Holidays { listed: List<Holiday>, days: RangeSet }
+  claim every day: Int { @days.has(day) == is_in_any(@listed, day) }
+
+pub Holidays is StandIn {
+  fn stand_in(self) -> List<Holiday> { @listed }
+  fn from_stand_in(take listed: List<Holiday>) -> Holidays? { Holidays(listed) }
+}
+
+pub fn Holidays.new(listed: [Holiday]) -> Holidays {
+  claim result.listed == listed
+
+  var days = RangeSet()
+  for holiday in listed.sorted_by(one => one.first) {
+    days.add(holiday.first.day_number(), holiday.last.day_number() + 1)
+  }
+
+  Holidays { listed, days }
+}
+
+pub spec fn Holidays.has(self, date: time.Date) -> Bool { is_in_any(@listed, date.day_number()) }
+
+// The first date, from this one on, that isn't a holiday. There's none if they end the calendar.
+pub fn Holidays.skip(self, date: time.Date) -> time.Date? {
+  claim (result == date) == not @has(date)
+  claim if result is some(next) { not @has(next) }
+
+  day = date.day_number()
+  days_off = @days.next_absent(day) - day
+  if days_off == 0 { date } else { date.plus_days(days_off) }
+}
