@@ -3,6 +3,7 @@ import json { Json }
 import time
 import tzdata
 import zone
+import ./holidays { Holidays }
 
 pub const minutes_per_day = 24 * 60
 
@@ -139,12 +140,12 @@ fn Hours.minutes(self) -> Int {
   if @is_overnight() { apart + minutes_per_day } else { apart }
 }
 
-// `days` are those on which the hours start.
-pub data Schedule { zone: TimeZone, days: Days, hours: Hours }
+// The hours start on each of the `days` that isn't a holiday.
+pub data Schedule { zone: TimeZone, days: Days, hours: Hours, holidays: Holidays = Holidays([]) }
 
 pub Schedule is Json
 
-// The working time in a week when the clocks don't change.
+// The working time in a week with no holiday, when the clocks don't change.
 pub fn Schedule.minutes_per_week(self) -> Int { @days.worked.size * @hours.minutes() }
 
 // Whether the minute is in the hours that begin on this local date.
@@ -152,6 +153,7 @@ spec fn Schedule.workday_has(self, date: time.Date, minute: Minute) -> Bool {
   ends_same_day = @hours.from.ms_since_midnight() < @hours.to.ms_since_midnight()
   next_date = date.plus_days(1) else return false
   @days.worked.any(day => Int(day) + 1 == date.weekday())
+    and not @holidays.has(date)
     and @zone.minute_at(date, @hours.from) <= minute
     and minute < @zone.minute_at(if ends_same_day { date } else { next_date }, @hours.to)
 }
@@ -171,6 +173,7 @@ pub fn Schedule.next_span(self, from: Minute) -> Span {
   // Yesterday's hours may run past midnight, and the day before's too if the clocks skip their end.
   var date = @zone.rules.to_local(moment_of(from)).date.plus_days(-2) else fail OffCalendar {}
   loop {
+    date = @holidays.skip(date) else fail OffCalendar {}
     next_date = date.plus_days(1) else fail OffCalendar {}
     if @days.worked.has(Weekday.all[date.weekday() - 1]) {
       end = @zone.minute_at(if @hours.is_overnight() { next_date } else { date }, @hours.to)
@@ -185,6 +188,8 @@ pub fn Schedule.next_span(self, from: Minute) -> Span {
     date = next_date
   }
 }
+
+pub fn Schedule.has(self, minute: Minute) -> Bool { @next_span(minute).start == minute }
 
 // The working time inside the period, in order.
 pub fn Schedule.spans_in(self, period: Span) -> List<Span> {

@@ -109,3 +109,18 @@ test "the spans hold just the minutes when the local clock shows working hours" 
     expect spans.count(span => span.start <= minute < span.end) == expected
   }
 }
+
+test "hours that start on a holiday are dropped whole, and those of the day before are kept whole" {
+  nights = schedule("UTC", "mon-fri", "22:00-06:00", ["2027-03-17"])
+  expect nights.spans_in(between("2027-03-17 00:00", "2027-03-19 00:00")) == [
+    between("2027-03-17 00:00", "2027-03-17 06:00"),
+    between("2027-03-18 22:00", "2027-03-19 00:00"),
+  ]
+}
+
+test "a holiday is a date in the schedule's own zone" {
+  // Sydney's Wednesday starts on Tuesday in UTC.
+  sydney = schedule("Australia/Sydney", "mon-fri", "09:00-17:00", ["2027-03-17"])
+  expect sydney.next_span(utc("2027-03-16 12:00"))
+    == between("2027-03-17 22:00", "2027-03-18 06:00")
+}

@@ -81,3 +81,10 @@ test "a damaged file is read or refused, without a panic" (position: u16, new_by
   if new_byte is some(byte) { source[index] = byte } else { source.truncate(index) }
   _ = parse(source) catch e { expect not e.message.is_empty() }
 }
+
+test "a wrong holiday is refused with its place" {
+  holiday = each("2027-02-29", "2027-02-12..2027-02-08")
+  (name, place) = each((`"Pune"`, "shifts[3]"), (`"Asia"`, "regions[0]"))
+  expect refusal(name, "{name}, \"holidays\": [\"2027-01-01\", \"{holiday}\"]")
+    .starts_with("\"{place}.holidays[1]\": must be a date")
+}

@@ -3,6 +3,7 @@ import json
 import time
 import ./calendar { Minute, Schedule, Span }
 import ./desk { Desk }
+import ./holidays { Holiday, Holidays }
 import ./ledger { Move }
 import ./workload { Script, Step }
 
@@ -18,9 +19,13 @@ pub fn utc(text: Str) -> Minute {
 
 pub fn between(start: Str, end: Str) -> Span { Span { start: utc(start), end: utc(end) } }
 
-pub fn schedule(zone: Str, days: Str, hours: Str) -> Schedule {
+pub fn days_off(listed: [Str]) -> Holidays {
+  Holidays(listed.map(text => Holiday.read(text) else panic("not a holiday")))
+}
+
+pub fn schedule(zone: Str, days: Str, hours: Str, off: [Str] = []) -> Schedule {
   fields = json.object().put("zone", zone).put("days", days).put("hours", hours)
-  json.decode<Schedule>(fields.finish())
+  Schedule { ..json.decode<Schedule>(fields.finish()), holidays: days_off(off) }
 }
 
 // A ticket of the desk's first region, topic and priority.

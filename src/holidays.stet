@@ -46,6 +46,8 @@ pub fn Holidays.new(listed: [Holiday]) -> Holidays {
   Holidays { listed, days }
 }
 
+pub fn Holidays.is_empty(self) -> Bool { @listed.is_empty() }
+
 pub spec fn Holidays.has(self, date: time.Date) -> Bool { is_in_any(@listed, date.day_number()) }
 
 // The first date, from this one on, that isn't a holiday. There's none if they end the calendar.

@@ -1,6 +1,7 @@
+import ./fixtures { days_off }
+
 fn skipped(listed: [Str], from: Str) -> Text? {
-  holidays = Holidays(listed.map(text => Holiday.read(text) else panic("not a holiday")))
-  date = try holidays.skip(time.Date.parse(from) else panic("not a date"))
+  date = try days_off(listed).skip(time.Date.parse(from) else panic("not a date"))
   "{date}"
 }
 

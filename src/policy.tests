@@ -1,5 +1,5 @@
 import format { Flat }
-import ./fixtures { example_desk, february, schedule }
+import ./fixtures { days_off, example_desk, february, schedule }
 
 fn locals(region: Region, skill: Str) -> Text {
   example = example_desk()
@@ -18,4 +18,10 @@ test "a region between two shifts has both, and one that meets none has all" {
   expect locals(region, "api") == "Dublin Denver"
   region.schedule = Flat(schedule("UTC", "sat", "09:00-17:00"))
   expect locals(region, "api") == "Sydney Dublin Denver"
+}
+
+test "a shift is local by the hours that its holidays leave" {
+  var resting = example_desk()
+  resting.shifts[0].schedule.value.holidays = days_off(["2027-02-02..2027-02-28"])
+  expect local_shifts(resting, resting.regions[0], "api", february()) == [1]
 }

@@ -1,4 +1,4 @@
-import ./fixtures { example_desk, small_desk }
+import ./fixtures { days_off, example_desk, small_desk }
 import ./ledger { Move }
 import ./policy { Policy }
 import ./workload
@@ -116,6 +116,17 @@ test "a shift that can't keep up is pointed out" {
   report = render(study, study.compare(2))
   expect cells(report, "West")[0] == "100.0%" and cells(report, "Lab")[0] == "0.0%"
   expect report.contains("West is over 95% busy under one-owner,") and not report.contains("Lab is")
+}
+
+test "time spent busy goes by the hours that holidays leave, and has no figure if there are none" {
+  var swamped = small_desk()
+  swamped.regions[0].tickets_per_week = 500.0
+  swamped.shifts[0].schedule.value.holidays = days_off(["2027-02-01..2027-02-28"])
+  swamped.shifts[1].schedule.value.holidays = days_off(["2027-02-01..2027-02-14"])
+  study = Study(swamped, 1, 1)
+  report = render(study, study.compare(1))
+  expect cells(report, "East") == ["-", "-", "-", "-", "-"] and not report.contains("East is")
+  expect cells(report, "West")[0] == "100.0%"
 }
 
 test is_overloaded {

@@ -1,6 +1,6 @@
 import format { Flat }
 import ./desk { Length }
-import ./fixtures { february, schedule, script, small_desk, two_replies, utc }
+import ./fixtures { days_off, february, schedule, script, small_desk, two_replies, utc }
 
 fn resolved_at(desk: Desk, policy: Policy, scripts: [Script]) -> List<Minute> {
   play(desk, policy, february(), scripts).map(ticket => ticket.ledger.last_move)
@@ -115,6 +115,21 @@ test "the waits of an escalated and reopened ticket go to the right parties" {
   expect ledger.with_engineers == 40 + 10 + 110
   expect ledger.with_customer == 40
   expect ledger.late_replies == 1 and ledger.is_resolution_late()
+}
+
+test "an owner's holiday is waited out, or leads to a rescue" {
+  var resting = small_desk()
+  resting.priorities[0].next_reply = Length { minutes: 24 * 60 }
+  resting.shifts[0].schedule.value.holidays = days_off(["2027-02-02"])
+  expect resolved_at(resting, :one_owner, [two_replies()]) == [utc("2027-02-03 00:20")]
+  expect resolved_at(resting, :rescue, [two_replies()]) == [utc("2027-02-01 09:25")]
+}
+
+test "a customer doesn't answer or reopen on a holiday" {
+  var resting = small_desk()
+  resting.regions[0].schedule.value.holidays = days_off(["2027-02-02"])
+  slow = script("2027-02-01 15:00", [(:reply, 30), (each(:answer, :reopen), 120), (:reply, 5)])
+  expect resolved_at(resting, :one_owner, [slow]) == [utc("2027-02-03 08:35")]
 }
 
 expect play(small_desk(), :one_owner, february(), []).is_empty()

@@ -1,8 +1,9 @@
 // Draws the tickets. All of the chance is here, before any policy is chosen, so that every policy
 // is judged on the same conversations.
 import random { Rng }
-import ./calendar { Minute, Span }
+import ./calendar { Minute, Schedule, Span }
 import ./desk { Desk, Region, Topic }
+import ./holidays { Holidays }
 import ./ledger { Move }
 
 // `effort` is the working minutes that the move takes, apart from any rereading.
@@ -20,11 +21,16 @@ pub fn draw(desk: Desk, period: Span, seed: Int, run: Int) -> List<Script> {
   for index, region in desk.regions {
     // With a generator each, a change to one region leaves the others' tickets as they were.
     var rng = random.new(seeds.next())
+    schedule = region.schedule.value
     for opened in draw_arrivals(edit rng, region, period) {
       topic = rng.weighted(topic_shares) else panic("a desk has topics")
       priority = rng.weighted(priority_shares) else panic("a desk has priorities")
       steps = draw_conversation(edit rng, desk, region, desk.topics[topic])
-      scripts.push(Script { opened, region: index, topic, priority, steps })
+
+      // A holiday's tickets are drawn and then left out, so that the others stay as they were.
+      if schedule.holidays.is_empty() or schedule.has(opened) {
+        scripts.push(Script { opened, region: index, topic, priority, steps })
+      }
     }
   }
 
@@ -32,9 +38,9 @@ pub fn draw(desk: Desk, period: Span, seed: Int, run: Int) -> List<Script> {
   scripts
 }
 
-// A Poisson process that only runs during the region's working hours.
+// A Poisson process that only runs during the region's working hours, as if it had no holidays.
 fn draw_arrivals(edit rng: Rng, region: Region, period: Span) -> List<Minute> {
-  schedule = region.schedule.value
+  schedule = Schedule { ..region.schedule.value, holidays: Holidays([]) }
   mean_gap = F64(schedule.minutes_per_week()) / region.tickets_per_week
   var arrivals = List<Minute>()
   for span in schedule.spans_in(period) {

@@ -1,4 +1,4 @@
-import ./fixtures { between, example_desk, small_desk }
+import ./fixtures { between, days_off, example_desk, small_desk }
 
 fn fortnight() -> Span { between("2027-02-01 00:00", "2027-02-15 00:00") }
 
@@ -26,6 +26,15 @@ test "hiring, or growth in one region, leaves the other tickets as they were" {
   grown.regions[0].tickets_per_week = 50.0
   expect draw(grown, fortnight(), 1, 1).filter(script => script.region != 0)
     == draw(example_desk(), fortnight(), 1, 1).filter(script => script.region != 0)
+}
+
+test "a region's holidays leave out the tickets of those days, and change no others" (seed: Int) {
+  var resting = example_desk()
+  resting.regions[1].schedule.value.holidays = days_off(["2027-02-03..2027-02-08"])
+  off = between("2027-02-03 00:00", "2027-02-09 00:00")
+  kept = draw(example_desk(), fortnight(), seed, 1)
+    .filter(script => script.region != 1 or not (off.start <= script.opened < off.end))
+  expect draw(resting, fortnight(), seed, 1) == kept
 }
 
 table may_follow(earlier: Move, later: Move) -> Bool {
