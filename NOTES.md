@@ -51,3 +51,4 @@
   means the first, and one that's skipped moves forward with the clocks.
 - "Time spent busy" covers only the months of new tickets. Above 95%, the report warns of it.
 - A business promise in weeks or years is refused like one in days, and so is `0d4h`.
+- A holiday that runs to `9999-12-31` never ends.

@@ -10,6 +10,9 @@ pub const minutes_per_day = 24 * 60
 // An instant, as minutes since the start of 1970 in UTC.
 pub type Minute = Int
 
+// The time of something that never happens. It's later than any date or promise.
+pub const end_of_time: Minute = 1 << 62
+
 // The minutes from `start` up to, but not including, `end`.
 pub data Span { start: Minute, end: Minute } where start <= end
 
@@ -163,17 +166,25 @@ pub spec fn Schedule.is_working(self, minute: Minute) -> Bool {
   any date: time.Date { @workday_has(date, minute) }
 }
 
-// What's left of the working day at `from`, or else the whole of the next one.
+// What's left of the working day at `from`, or else the whole of the next one. After holidays that
+// never end, that's an empty span at the end of time.
 pub fn Schedule.next_span(self, from: Minute) -> Span {
-  claim if succeeds { from <= result.start < result.end }
+  claim if succeeds { from <= result.start and from < result.end }
+  claim if succeeds {
+    result.start < result.end or result.start == end_of_time and not @holidays.is_empty()
+  }
+
   claim if succeeds {
     every minute in result.start..result.end { @is_working(minute) }
   }
 
+  // A run that has to wait this long can't finish.
+  if from >= end_of_time { fail OffCalendar {} }
+
   // Yesterday's hours may run past midnight, and the day before's too if the clocks skip their end.
   var date = @zone.rules.to_local(moment_of(from)).date.plus_days(-2) else fail OffCalendar {}
   loop {
-    date = @holidays.skip(date) else fail OffCalendar {}
+    date = @holidays.skip(date) else return Span { start: end_of_time, end: end_of_time }
     next_date = date.plus_days(1) else fail OffCalendar {}
     if @days.worked.has(Weekday.all[date.weekday() - 1]) {
       end = @zone.minute_at(if @hours.is_overnight() { next_date } else { date }, @hours.to)

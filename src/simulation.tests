@@ -132,4 +132,23 @@ test "a customer doesn't answer or reopen on a holiday" {
   expect resolved_at(resting, :one_owner, [slow]) == [utc("2027-02-03 08:35")]
 }
 
+test "a shift whose holidays never end leaves the work to the others" {
+  var closed = small_desk()
+  closed.shifts[0].schedule.value.holidays = days_off(["0000-01-01..9999-12-31"])
+  expect resolved_at(closed, each(Policy.all), [two_replies()]) == [utc("2027-02-01 09:40")]
+}
+
+test "a run is refused if a ticket waits for someone whose holidays never end" {
+  var closed = small_desk()
+  for_good = days_off(["2027-02-02..9999-12-31"])
+  if each(false, true) {
+    closed.regions[0].schedule.value.holidays = for_good
+  } else {
+    for edit shift in closed.shifts { shift.schedule.value.holidays = for_good }
+  }
+
+  slow = script("2027-02-01 15:00", [(:reply, 30), (:answer, 120), (:reply, 5)])
+  expect resolved_at(closed, each(Policy.all), [slow]) fails calendar.OffCalendar {}
+}
+
 expect play(small_desk(), :one_owner, february(), []).is_empty()

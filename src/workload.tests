@@ -37,6 +37,12 @@ test "a region's holidays leave out the tickets of those days, and change no oth
   expect draw(resting, fortnight(), seed, 1) == kept
 }
 
+test "a region whose holidays never end opens no tickets" {
+  var closed = small_desk()
+  closed.regions[0].schedule.value.holidays = days_off(["2027-01-01..9999-12-31"])
+  expect draw(closed, fortnight(), 1, 1).is_empty()
+}
+
 table may_follow(earlier: Move, later: Move) -> Bool {
   :answer or :reopen | :reply or :escalate => true
   :escalate          | :investigate        => true
