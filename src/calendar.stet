@@ -108,6 +108,8 @@ pub Days is FromText {
   }
 }
 
+fn Days.has(self, date: time.Date) -> Bool { @worked.has(Weekday.all[date.weekday() - 1]) }
+
 // Hours that don't end later than they start run into the next day.
 pub type Hours { from: time.TimeOfDay, to: time.TimeOfDay }
 
@@ -152,7 +154,7 @@ pub Schedule is Json
 pub fn Schedule.minutes_per_week(self) -> Int { @days.worked.size * @hours.minutes() }
 
 // Whether the minute is in the hours that begin on this local date.
-spec fn Schedule.workday_has(self, date: time.Date, minute: Minute) -> Bool {
+pub spec fn Schedule.workday_has(self, date: time.Date, minute: Minute) -> Bool {
   ends_same_day = @hours.from.ms_since_midnight() < @hours.to.ms_since_midnight()
   next_date = date.plus_days(1) else return false
   @days.worked.any(day => Int(day) + 1 == date.weekday())
@@ -164,6 +166,24 @@ spec fn Schedule.workday_has(self, date: time.Date, minute: Minute) -> Bool {
 pub spec fn Schedule.is_working(self, minute: Minute) -> Bool {
   opaque
   any date: time.Date { @workday_has(date, minute) }
+}
+
+pub spec fn Schedule.working_minutes(self, start: Int, end: Int) -> Int {
+  range_list(start, end).count(minute => @is_working(minute))
+}
+
+// The hours that begin on this local date, if it has any.
+pub fn Schedule.workday(self, date: time.Date) -> Span? {
+  claim every minute: Minute {
+    @workday_has(date, minute) == (result is some(span) and span.start <= minute < span.end)
+  }
+
+  if not @days.has(date) or @holidays.skip(date) != date { return none }
+
+  next_date = try date.plus_days(1)
+  start = @zone.minute_at(date, @hours.from)
+  end = @zone.minute_at(if @hours.is_overnight() { next_date } else { date }, @hours.to)
+  if start < end { Span { start, end } } else { none }
 }
 
 // What's left of the working day at `from`, or else the whole of the next one. After holidays that
@@ -186,7 +206,7 @@ pub fn Schedule.next_span(self, from: Minute) -> Span {
   loop {
     date = @holidays.skip(date) else return Span { start: end_of_time, end: end_of_time }
     next_date = date.plus_days(1) else fail OffCalendar {}
-    if @days.worked.has(Weekday.all[date.weekday() - 1]) {
+    if @days.has(date) {
       end = @zone.minute_at(if @hours.is_overnight() { next_date } else { date }, @hours.to)
 
       // Looking up a local time is slow, so a day that's over doesn't get its start looked up.

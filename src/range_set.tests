@@ -14,3 +14,17 @@ test "a set has just the numbers of its ranges" (ranges: List<(i8, i8)>, from: i
   while ranges.any(((start, end)) => start <= absent < end) { absent += 1 }
   expect set_of(ranges).next_absent(from) == absent
 }
+
+test "members are counted and found as in a plain list" (ranges: List<(i8, i8)>, from: i8) {
+  set = set_of(ranges)
+  var seen = 0
+  for number in Int(from)..128 {
+    expect set.count_in(from, number) == seen
+    if ranges.any(((start, end)) => start <= number < end) {
+      expect set.nth_from(from, seen) == number
+      seen += 1
+    }
+  }
+
+  expect set.nth_from(from, seen) is none
+}

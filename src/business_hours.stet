@@ -1,0 +1,76 @@
+// Counts the minutes of a schedule. A ticket in a backlog may wait for years, so each workday is
+// looked up once and remembered, and a long wait is as quick to count as a short one.
+import time
+import ./calendar { Minute, Schedule, Span, end_of_time, minutes_per_day }
+import ./range_set { RangeSet }
+
+// A workday is within this many days of its date in UTC. The zone library allows an offset of over
+// a week, and hours may run into the next day.
+const max_days_apart = 9
+
+pub type BusinessHours {
+  pub readonly schedule: Schedule,
+  origin: Minute,  // Nothing earlier can be counted.
+  listed: RangeSet,
+  next_date: time.Date?,  // The first whose hours aren't listed yet, if any has more.
+}
+  claim every minute: Minute {
+    if @listed.has(minute) { @schedule.is_working(minute) }
+  }
+  claim every date: time.Date {
+    every minute: Minute {
+      if minute >= @origin and @schedule.workday_has(date, minute) {
+        @listed.has(minute) or @next_date is some(next) and next.day_number() <= date.day_number()
+      }
+    }
+  }
+  claim every method {
+    identical(@schedule, old @schedule) and @origin == old @origin
+  }
+
+pub fn BusinessHours.new(schedule: Schedule, origin: Minute) -> BusinessHours {
+  claim identical(result.schedule, schedule)
+
+  first_date = time.Date { year: 0, month: 1, day: 1 }
+  skipped = origin.floor_div(minutes_per_day) - max_days_apart - first_date.day_number()
+  BusinessHours {
+    schedule,
+    origin,
+    listed: RangeSet(),
+    next_date: first_date.plus_days(max(skipped, 0)),
+  }
+}
+
+pub fn BusinessHours.minutes_in(edit self, span: Span) -> Int {
+  require span.start >= @origin
+  claim result == @schedule.working_minutes(span.start, span.end)
+
+  while not @is_listed_through(span.end) { @list_next_date() }
+  @listed.count_in(span.start, span.end)
+}
+
+// The last minute at which no more than this many have been counted since `from`. If they're used
+// up at closing time, that's the next opening.
+pub fn BusinessHours.last_within(edit self, from: Minute, minutes: Int) -> Minute {
+  require from >= @origin and minutes >= 0
+  claim every end in from..=end_of_time {
+    (end <= result) == (@schedule.working_minutes(from, end) <= minutes)
+  }
+
+  loop {
+    last = @listed.nth_from(from, minutes) else end_of_time
+    if @is_listed_through(last) { return last }
+    @list_next_date()
+  }
+}
+
+fn BusinessHours.is_listed_through(self, minute: Minute) -> Bool {
+  next = @next_date else return true
+  next.day_number() > minute.floor_div(minutes_per_day) + max_days_apart
+}
+
+fn BusinessHours.list_next_date(edit self) {
+  date = @next_date else panic("some hours aren't listed yet")
+  if @schedule.workday(date) is some(span) { @listed.add(span.start, span.end) }
+  @next_date = if date.plus_days(1) is some(next) { @schedule.holidays.skip(next) } else { none }
+}

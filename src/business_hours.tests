@@ -1,0 +1,57 @@
+import ./fixtures { between, schedule, utc }
+
+fn office(off: [Str] = []) -> BusinessHours {
+  BusinessHours(schedule("UTC", "mon-fri", "09:00-17:00", off), utc("2027-02-01 00:00"))
+}
+
+test "nights, weekends and holidays aren't counted" {
+  var hours = office(["2027-02-08"])
+  expect hours.minutes_in(between("2027-02-05 16:00", "2027-02-09 09:30")) == 90
+  expect hours.minutes_in(between("2027-02-01 17:00", "2027-02-02 09:00")) == 0
+}
+
+test "minutes that are used up at closing last until the next opening" {
+  (minutes, last) =
+    each((59, "2027-02-05 16:59"), (60, "2027-02-09 09:00"), (61, "2027-02-09 09:01"))
+  var hours = office(["2027-02-08"])
+  expect hours.last_within(utc("2027-02-05 16:00"), minutes) == utc(last)
+}
+
+test "minutes are never used up if the holidays never end, or the calendar ends first" {
+  var closing = office(["2027-02-02..9999-12-31"])
+  expect closing.last_within(utc("2027-02-01 16:00"), 60) == end_of_time
+  expect closing.minutes_in(between("2027-02-01 16:00", "2030-01-01 00:00")) == 60
+
+  var late = BusinessHours(office().schedule, utc("9999-12-01 00:00"))
+  expect late.last_within(utc("9999-12-01 00:00"), 200 * 60) == end_of_time
+}
+
+test "the calendar's first days are counted" {
+  first_days = between("0000-01-01 00:00", "0000-01-03 00:00")
+  var hours = BusinessHours(schedule("UTC", "mon-sun", "09:00-10:00"), first_days.start)
+  expect hours.minutes_in(first_days) == 120
+}
+
+test "as the clocks change, business hours are those that a shift would work" {
+  (name, date) = each(
+    ("America/Nuuk", "2027-03-27"),
+    ("Europe/Berlin", "2027-03-28"),
+    ("America/Havana", "2027-11-07"),
+    ("Australia/Lord_Howe", "2027-10-03"),
+    ("Antarctica/Troll", "2027-10-31"),
+    ("Pacific/Apia", "2011-12-30"),
+    ("America/Juneau", "1867-10-19"),
+  )
+
+  // Where 02:30 is skipped, the last of these overlaps the next day's hours.
+  clock = each("23:30-23:30", "00:00-24:00", "00:30-02:15", "22:00-06:00", "03:00-02:30")
+  working = schedule(name, "mon-sun", clock, [each(date, "2000-01-01")])
+  midnight = utc("{date} 00:00")
+  start = midnight - 2 * minutes_per_day
+  var hours = BusinessHours(working, start)
+  for end in start..midnight + 2 * minutes_per_day by 45 {
+    minutes = working.minutes_in(Span { start, end })
+    expect hours.last_within(start, minutes) == working.next_span(end).start
+    expect hours.minutes_in(Span { start, end }) == minutes
+  }
+}
