@@ -3,7 +3,7 @@ import format { Flat }
 import json { Json }
 import time
 import ./calendar { Schedule }
-import ./ledger { Promise }
+import ./ledger { ClockKind, Promise }
 
 // A length of time, written like 45m, 1h30m or 2d.
 pub data Length { minutes: Int } where minutes >= 0
@@ -50,6 +50,12 @@ pub data Region {
   tickets_per_week: Positive,
   answers_in: PositiveLength,
   schedule: Flat<Schedule>,
+  business_hours: Schedule? = none,
+}
+
+// The hours that a business promise counts.
+pub fn Region.promised_hours(self) -> read Schedule {
+  if @business_hours is some(own) { own } else { @schedule.value }
 }
 
 pub data Priority {
@@ -58,6 +64,7 @@ pub data Priority {
   first_reply: PositiveLength,
   next_reply: PositiveLength,
   resolution: PositiveLength? = none,
+  clock: ClockKind = :always,
 }
 
 pub fn Priority.promise(self) -> Promise {
@@ -65,6 +72,7 @@ pub fn Priority.promise(self) -> Promise {
     first_reply: @first_reply.minutes,
     next_reply: @next_reply.minutes,
     resolution: @resolution?.minutes,
+    clock: @clock,
   }
 }
 

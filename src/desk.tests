@@ -1,4 +1,4 @@
-import ./fixtures { example_json, small_json }
+import ./fixtures { example_json, february, small_json }
 
 // Why the example is refused once `from` has been replaced.
 fn refusal(from: Str, to: Str) -> Text {
@@ -87,4 +87,24 @@ test "a wrong holiday is refused with its place" {
   (name, place) = each((`"Pune"`, "shifts[3]"), (`"Asia"`, "regions[0]"))
   expect refusal(name, "{name}, \"holidays\": [\"2027-01-01\", \"{holiday}\"]")
     .starts_with("\"{place}.holidays[1]\": must be a date")
+}
+
+test "a clock is always or business" {
+  expect refusal(`"share": 60`, `"clock": ` + each(`"always"`, `"business"`)) == "accepted"
+  expect refusal(
+    `"share": 60`,
+    `"clock": ` + each(`"Business"`, `"office"`, `""`, "1", "null", `{"business": null}`),
+  ).starts_with(`"priorities[1].clock"`)
+}
+
+test "a region's own business hours inherit nothing, and have to be complete" {
+  own = `"business_hours": {"zone": "UTC", "days": "sat", "hours": "10:00-11:00"}`
+  fields = `"Europe", "holidays": ["2027-02-06"], ` + own
+  expect parse(small_json.replace(`"Europe"`, fields)).regions[0]
+      .promised_hours()
+      .minutes_in(february())
+    == 4 * 60
+
+  missing = each(`"zone": "UTC", `, `"days": "sat", `, `, "hours": "10:00-11:00"`)
+  expect refusal(`"Europe"`, fields.replace(missing, "")).starts_with(`"regions[1].business_hours`)
 }

@@ -1,5 +1,6 @@
 // Accounts for one ticket's time: whose each minute was, and what the promise clock shows.
-import ./calendar { Minute, Span }
+import ./business_hours { BusinessHours }
+import ./calendar { Minute, Schedule, Span, end_of_time }
 
 pub type Party = customer | desk | engineers
 
@@ -15,35 +16,72 @@ pub table Move | party: Party {
 // The whole wait for a move, which is made as the span ends.
 pub data Turn { move: Move, span: Span }
 
+// Whether a promise counts every minute, or only those in business hours.
+pub type ClockKind = always | business
+
+fn ClockKind.minutes_in(self, span: Span, edit hours: BusinessHours) -> Int {
+  match self {
+    :always => span.minutes()
+    :business => hours.minutes_in(span)
+  }
+}
+
 // The most minutes that the promise clock may run before each reply, and over a ticket's life.
-pub data Promise { first_reply: Int, next_reply: Int, resolution: Int? = none }
+pub data Promise {
+  first_reply: Int,
+  next_reply: Int,
+  resolution: Int? = none,
+  clock: ClockKind = :always,
+}
 
 spec fn minutes_with(turns: [Turn], party: Party) -> Int {
   turns.sum(turn => if turn.move.party == party { turn.span.end - turn.span.start } else { 0 })
 }
 
-// How long the desk and the engineers have had the ticket since the last reply.
-spec fn unanswered(turns: [Turn]) -> Int {
+// How many of these minutes count toward a promise.
+spec fn counted(clock: ClockKind, hours: Schedule, start: Int, end: Int) -> Int {
+  match clock {
+    :always => end - start
+    :business => hours.working_minutes(start, end)
+  }
+}
+
+// How many minutes that count the desk and the engineers have had the ticket for.
+spec fn charged(turns: [Turn], clock: ClockKind, hours: Schedule) -> Int {
+  turns.sum(turn => {
+    if turn.move is :answer | :reopen {
+      0
+    } else {
+      counted(clock, hours, turn.span.start, turn.span.end)
+    }
+  })
+}
+
+// How many of those have been since the last reply.
+spec fn unanswered(turns: [Turn], clock: ClockKind, hours: Schedule) -> Int {
   last = turns.last() else return 0
-  earlier = unanswered(turns[..turns.size - 1])
+  earlier = unanswered(turns[..turns.size - 1], clock, hours)
   match last.move {
     :reply => 0
-    :escalate | :investigate => earlier + last.span.end - last.span.start
+    :escalate | :investigate => earlier + counted(clock, hours, last.span.start, last.span.end)
     :answer | :reopen => earlier
   }
 }
 
-spec fn late_replies_in(turns: [Turn], promise: Promise) -> Int {
+spec fn late_replies_in(turns: [Turn], promise: Promise, hours: Schedule) -> Int {
   last = turns.last() else return 0
   earlier = turns[..turns.size - 1]
   is_first = earlier.count(turn => turn.move == :reply) == 0
   allowed = if is_first { promise.first_reply } else { promise.next_reply }
-  waited = unanswered(earlier) + last.span.end - last.span.start
-  late_replies_in(earlier, promise) + if last.move == :reply and waited > allowed { 1 } else { 0 }
+  waited = unanswered(earlier, promise.clock, hours)
+    + counted(promise.clock, hours, last.span.start, last.span.end)
+  late_replies_in(earlier, promise, hours)
+    + if last.move == :reply and waited > allowed { 1 } else { 0 }
 }
 
 pub type Ledger {
   pub readonly promise: Promise,
+  pub readonly business_hours: ProofOnly<Schedule>,
   pub readonly opened: Minute,
   pub readonly last_move: Minute,
   pub readonly turns: List<Turn> = [],
@@ -66,20 +104,25 @@ pub type Ledger {
   claim @with_desk == minutes_with(@turns, :desk)
   claim @with_engineers == minutes_with(@turns, :engineers)
   claim @with_customer + @with_desk + @with_engineers == @last_move - @opened
-  // The promise clock has run for every minute but the customer's.
-  claim @promise_clock == @last_move - @opened - @with_customer
+  // The promise clock has run for every minute that counts, but none of the customer's.
+  claim @promise_clock == charged(@turns, @promise.clock, @business_hours)
+  claim if @promise.clock == :always { @promise_clock == @last_move - @opened - @with_customer }
+  // Business hours never make a wait look longer than it was.
+  claim 0 <= @clock_at_last_reply <= @promise_clock <= @with_desk + @with_engineers
   // A reply is late just if the clock ran longer for it than was promised.
   claim @replies == @turns.count(turn => turn.move == :reply)
-  claim @promise_clock - @clock_at_last_reply == unanswered(@turns)
-  claim @late_replies == late_replies_in(@turns, @promise)
+  claim @promise_clock - @clock_at_last_reply == unanswered(@turns, @promise.clock, @business_hours)
+  claim @late_replies == late_replies_in(@turns, @promise, @business_hours)
+  claim every method { identical(@business_hours, old @business_hours) }
 
-pub fn Ledger.new(promise: Promise, opened: Minute) -> Ledger {
-  Ledger { promise, opened, last_move: opened }
+pub fn Ledger.new(promise: Promise, hours: Schedule, opened: Minute) -> Ledger {
+  Ledger { promise, business_hours: proof_only(hours), opened, last_move: opened }
 }
 
 // Charges all the time since the last move to the party that has now made this one.
-pub fn Ledger.record(edit self, move: Move, now: Minute) {
+pub fn Ledger.record(edit self, move: Move, now: Minute, edit hours: BusinessHours) {
   require now >= @last_move
+  proved require identical(hours.schedule, @business_hours)
   claim @turns == old @turns + [Turn { move, span: Span { start: old @last_move, end: now } }]
   claim @last_move == now and @opened == old @opened and @promise == old @promise
 
@@ -95,16 +138,18 @@ pub fn Ledger.record(edit self, move: Move, now: Minute) {
   claim if move != :investigate { @with_engineers == old @with_engineers }
 
   span = Span { start: @last_move, end: now }
-  is_overdue = now > @reply_due()
   match move.party {
     :customer => @with_customer += span.minutes()
     :desk => @with_desk += span.minutes()
     :engineers => @with_engineers += span.minutes()
   }
 
-  if move.party != :customer { @promise_clock += span.minutes() }
+  if move.party != :customer {
+    @promise_clock += @promise.clock.minutes_in(span, edit hours)
+  }
+
   if move == :reply {
-    if is_overdue { @late_replies += 1 }
+    if @time_left() < 0 { @late_replies += 1 }
     @replies += 1
     @clock_at_last_reply = @promise_clock
   }
@@ -113,14 +158,36 @@ pub fn Ledger.record(edit self, move: Move, now: Minute) {
   @last_move = now
 }
 
-// The last minute at which the reply that the customer is waiting for would be on time.
-pub fn Ledger.reply_due(self) -> Minute {
+// How much longer the promise clock may run, from the last move, before the next reply is late.
+pub fn Ledger.time_left(self) -> Int {
   allowed = if @replies == 0 { @promise.first_reply } else { @promise.next_reply }
-  @last_move + allowed - (@promise_clock - @clock_at_last_reply)
+  allowed - (@promise_clock - @clock_at_last_reply)
+}
+
+// The last real minute at which the reply that the customer is waiting for would be on time.
+pub fn Ledger.reply_due(self, edit hours: BusinessHours) -> Minute {
+  proved require identical(hours.schedule, @business_hours)
+  claim every now in @last_move..=end_of_time {
+    (now <= result) == (counted(@promise.clock, @business_hours, @last_move, now) <= @time_left())
+  }
+
+  match @promise.clock {
+    :always => @last_move + @time_left()
+    :business => {
+      // This counts from the opening, since the time may have run out before the last move.
+      so_far = hours.minutes_in(@life())
+      hours.last_within(@opened, so_far + @time_left())
+    }
+  }
 }
 
 pub fn Ledger.is_resolution_late(self) -> Bool {
-  claim result == (@promise.resolution is some(limit) and @with_desk + @with_engineers > limit)
+  claim result
+    == (@promise.resolution is some(limit)
+      and charged(@turns, @promise.clock, @business_hours) > limit)
+  claim if @promise.clock == :always {
+    result == (@promise.resolution is some(limit) and @with_desk + @with_engineers > limit)
+  }
 
   @promise.resolution is some(allowed) and @promise_clock > allowed
 }

@@ -1,4 +1,5 @@
 // Plays tickets under one policy, jumping from each minute when something happens to the next.
+import ./business_hours { BusinessHours }
 import ./calendar { Minute, Span }
 import ./desk { Desk, Team }
 import ./policy { Policy, local_shifts }
@@ -69,13 +70,17 @@ type Simulation {
   tickets: List<Ticket>,
   unresolved: Int,
   workers: List<Worker>,
+  business_hours: List<BusinessHours>,  // For each region.
   queues: Map<Route, Queue> = Map(),
   incoming: Heap<(Minute, TicketId)> = Heap(),  // When customers will next write.
 }
-  // The count that ends the run is right, and the tickets and people are those of this desk.
+  // The count that ends the run is right, and the tickets, people and hours are this desk's.
   claim @unresolved == @tickets.count(ticket => not ticket.is_resolved())
   claim every ticket in @tickets { identical(ticket.desk, @desk) }
   claim every id, worker in @workers { worker.person.id == id and worker.person.is_staff_of(@desk) }
+  claim @business_hours.size == @desk.regions.size and every at, hours in @business_hours {
+    identical(hours.schedule, @desk.regions[at].promised_hours())
+  }
   // A job's owner can't change while it runs, and the job doesn't outlast their working hours.
   claim every worker in @workers {
     if worker.job is some(job) {
@@ -113,10 +118,10 @@ type Simulation {
     before Ticket.hand_to(_, _, now) { now == old @now }
   }
   claim every method except [run] {
-    before Ticket.work(_, span) { span.end == old @now }
+    before Ticket.work(_, span, _) { span.end == old @now }
   }
   claim every method except [run] {
-    before Ticket.hear_from_customer(_, now) { now == old @now }
+    before Ticket.hear_from_customer(_, now, _) { now == old @now }
   }
 
 // There's a ticket for each script, in order, and it has made all of that script's moves.
@@ -141,6 +146,9 @@ pub fn play(desk: Desk, policy: Policy, period: Span, scripts: [Script]) -> List
     unresolved: scripts.size,
     workers: staff.hire(desk, period.start)
       .map(person => Worker { person, free_since: period.start }),
+    business_hours: desk.regions.map(
+      region => BusinessHours(region.promised_hours(), period.start)
+    ),
     incoming: openings(scripts),
   }
 
@@ -232,7 +240,8 @@ fn Simulation.record_work(edit self, job: Job) {
   claim if succeeds { not @is_lost(job.ticket) }
 
   prove every worker in @workers { worker.job?.ticket != job.ticket }
-  @tickets[job.ticket].work(Span { start: job.since, end: @now })
+  region = @tickets[job.ticket].script.region
+  @tickets[job.ticket].work(Span { start: job.since, end: @now }, edit @business_hours[region])
   if @tickets[job.ticket].is_resolved() { @unresolved -= 1 }
   @pass_on(job.ticket)
 }
@@ -271,7 +280,11 @@ fn Simulation.hear_from_customers(edit self) {
     @incoming.pop(is_earlier)
 
     // A new ticket is the desk's from the start.
-    if @tickets[id].team() is none { @tickets[id].hear_from_customer(@now) }
+    if @tickets[id].team() is none {
+      region = @tickets[id].script.region
+      @tickets[id].hear_from_customer(@now, edit @business_hours[region])
+    }
+
     @pass_on(id)
   }
 }
@@ -289,22 +302,23 @@ fn Simulation.pass_on(edit self, id: TicketId) {
   if ticket.is_resolved() { return }
 
   if ticket.team() is some(team) {
-    route = @route_for(ticket, team)
+    due = ticket.ledger.reply_due(edit @business_hours[ticket.script.region])
+    route = @route_for(ticket, team, due)
     if not @queues.has(route) { @queues[route] = Queue { takers: @takers(route) } }
     edit queue = @queues.get(route) else panic("the queue was just made")
-    queue.waiting.push((ticket.ledger.reply_due(), id), is_earlier)
+    queue.waiting.push((due, id), is_earlier)
   } else {
     hours = @desk.regions[ticket.script.region].schedule.value
     @incoming.push((hours.after_working(@now, ticket.step().effort), id), is_earlier)
   }
 }
 
-fn Simulation.route_for(self, ticket: Ticket, team: Team) -> Route {
+fn Simulation.route_for(self, ticket: Ticket, team: Team, due: Minute) -> Route {
   proved require @has_current_workdays()
 
   if ticket.owner() is some(owner) {
     // A real desk can't know how long this step will take, so the policy only gets the average.
-    start_by = ticket.ledger.reply_due() - @desk.topics[ticket.script.topic].usual_work(team)
+    start_by = due - @desk.topics[ticket.script.topic].usual_work(team)
     if @policy.waits_for(@workers[owner].person, @now, start_by) { return :owner(owner) }
   }
 

@@ -1,5 +1,6 @@
 // Tells one ticket's conversation, to show where its time went.
 import unicode
+import ./business_hours { BusinessHours }
 import ./calendar { Minute, TimeZone, minutes_per_day }
 import ./desk { Team }
 import ./ledger { Ledger, Turn }
@@ -13,7 +14,8 @@ pub fn render(study: Study, ticket: Ticket) -> Text {
   var story = Story {
     zone: region.schedule.value.zone,
     people: staff.hire(study.desk, study.period.start),
-    ledger: Ledger(ticket.ledger.promise, ticket.ledger.opened),
+    ledger: Ledger(ticket.ledger.promise, region.promised_hours(), ticket.ledger.opened),
+    business_hours: BusinessHours(region.promised_hours(), ticket.ledger.opened),
   }
 
   story.rows.push(["When", "What happened", "Waited on", "For", "Promise clock"])
@@ -34,6 +36,7 @@ type Story {
   zone: TimeZone,
   people: List<Person>,
   ledger: Ledger,
+  business_hours: BusinessHours,
   owner_names: Map<Team, Text> = Map(),
   rows: List<List<Text>> = [],
 }
@@ -52,7 +55,9 @@ fn Story.add_turn(edit self, turn: Turn, sittings: [Sitting]) {
     if sitting.span.end < turn.span.end { @add_event(sitting.span.end, "{mover} goes off shift") }
   }
 
-  overdue = turn.span.end - @ledger.reply_due()
+  clock_when_due = @ledger.promise_clock + @ledger.time_left()
+  @ledger.record(turn.move, turn.span.end, edit @business_hours)
+  overdue = @ledger.promise_clock - clock_when_due
   deed: Text = match turn.move {
     :reply if overdue > 0 => "replies, {length(overdue)} late"
     :reply => "replies"
@@ -62,7 +67,6 @@ fn Story.add_turn(edit self, turn: Turn, sittings: [Sitting]) {
     :reopen => "reopens it"
   }
 
-  @ledger.record(turn.move, turn.span.end)
   figures = ["{turn.move.party.name}", length(turn.span.minutes()), length(@ledger.promise_clock)]
   @add_event(turn.span.end, "{mover} {deed}", figures)
 }

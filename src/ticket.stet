@@ -1,4 +1,5 @@
 // A ticket as it's played: who owns it, who has read it, and how far the work has come.
+import ./business_hours { BusinessHours }
 import ./calendar { Minute, Span }
 import ./desk { Desk, Name, Rereading, Team }
 import ./ledger { Ledger }
@@ -46,14 +47,18 @@ pub type Ticket {
       and @ledger.promise == old @ledger.promise
   }
 
-// It needs the skill of its own topic, and is judged by the promises of its own priority.
+// It needs the skill of its own topic, and is judged by the promises of its own priority, in the
+// business hours of its own region.
 spec fn Ticket.has_terms_of(self, desk: Desk) -> Bool {
   topic = desk.topics.get(@script.topic) else return false
   priority = desk.priorities.get(@script.priority) else return false
+  region = desk.regions.get(@script.region) else return false
   @skill == topic.skill
     and @ledger.promise.first_reply == priority.first_reply.minutes
     and @ledger.promise.next_reply == priority.next_reply.minutes
     and @ledger.promise.resolution == priority.resolution?.minutes
+    and @ledger.promise.clock == priority.clock
+    and identical(@ledger.business_hours, region.business_hours else region.schedule.value)
 }
 
 spec fn may_work_through(desk: Desk, id: PersonId, team: Team, skill: Name, span: Span) -> Bool {
@@ -76,7 +81,11 @@ pub fn Ticket.new(desk: Desk, script: Script) -> Ticket {
     desk: proof_only(desk),
     script,
     skill: desk.topics[script.topic].skill,
-    ledger: Ledger(desk.priorities[script.priority].promise(), script.opened),
+    ledger: Ledger(
+      desk.priorities[script.priority].promise(),
+      desk.regions[script.region].promised_hours(),
+      script.opened,
+    ),
     rereading: desk.rereading,
   }
 }
@@ -145,8 +154,9 @@ pub fn Ticket.minutes_to_finish(self, person: PersonId) -> Int {
 
 // The owner catches up and then works, and makes the move if that's enough. Neither reading nor
 // work is ever lost, so even a case that takes longer than a shift to read comes to an end.
-pub fn Ticket.work(edit self, span: Span) {
+pub fn Ticket.work(edit self, span: Span, edit hours: BusinessHours) {
   proved require @owner_may_work(span.start, span.end)
+  proved require identical(hours.schedule, @ledger.business_hours)
 
   // The sitting is written down as it happened, and any move is made as it ends.
   claim @sittings.last() is some(sitting)
@@ -163,7 +173,7 @@ pub fn Ticket.work(edit self, span: Span) {
   @sittings.push(Sitting { person, span, rereading })
   @effort_spent += span.minutes() - rereading
   if @effort_spent == @step().effort {
-    @ledger.record(@step().move, span.end)
+    @ledger.record(@step().move, span.end, edit hours)
     @effort_spent = 0
   }
 
@@ -171,14 +181,15 @@ pub fn Ticket.work(edit self, span: Span) {
   @known[person] = @reading_time() - (unread - rereading)
 }
 
-pub fn Ticket.hear_from_customer(edit self, now: Minute) {
+pub fn Ticket.hear_from_customer(edit self, now: Minute, edit hours: BusinessHours) {
   require @team() is none
+  proved require identical(hours.schedule, @ledger.business_hours)
 
   // All of this wait was the customer's.
   claim @ledger.with_customer == old @ledger.with_customer + now - old @ledger.last_move
   claim @ledger.last_move == now and @ledger.promise_clock == old @ledger.promise_clock
 
-  @ledger.record(@step().move, now)
+  @ledger.record(@step().move, now, edit hours)
 }
 
 pub fn Ticket.minutes_reread(self) -> Int { @sittings.sum(sitting => sitting.rereading) }

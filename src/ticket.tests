@@ -11,19 +11,25 @@ fn new_ticket(steps: [(Move, Int)]) -> Ticket {
   Ticket(example_desk(), script("2027-02-01 09:00", steps))
 }
 
+fn asia() -> BusinessHours {
+  BusinessHours(example_desk().regions[0].promised_hours(), utc("2027-02-01 00:00"))
+}
+
 fn Ticket.sit(edit self, id: PersonId, clock: Str, minutes: Int) {
   now = utc("2027-02-01 {clock}")
   people = staff.hire(example_desk(), now)
   expect @can_go_to(people[id], now)
   @hand_to(people[id], now)
-  @work(Span { start: now, end: now + minutes })
+  var hours = asia()
+  @work(Span { start: now, end: now + minutes }, edit hours)
 }
 
 test "only a newcomer rereads, and someone who returns reads just what they missed" {
   var ticket = new_ticket([(:reply, 10), (:answer, 1), (:reply, 10), (:answer, 1), (:reply, 10)])
   expect ticket.unread(ann) == 0
   ticket.sit(ann, "09:00", 10)
-  ticket.hear_from_customer(utc("2027-02-01 09:11"))
+  var hours = asia()
+  ticket.hear_from_customer(utc("2027-02-01 09:11"), edit hours)
   expect (ticket.unread(ann), ticket.unread(bo)) == (0, 11)
   ticket.sit(bo, "09:20", 21)
   expect (ticket.unread(ann), ticket.unread(bo)) == (3, 0)
@@ -34,7 +40,8 @@ test "a handover keeps the work done, the reading done and the deadline" {
   ticket.sit(ann, "09:00", 20)
   ticket.sit(bo, "09:50", 5)
   expect ticket.minutes_to_finish(bo) == 3 + 10
-  expect ticket.ledger.reply_due() == utc("2027-02-01 10:00")
+  var hours = asia()
+  expect ticket.ledger.reply_due(edit hours) == utc("2027-02-01 10:00")
   ticket.sit(bo, "09:55", 13)
   expect ticket.is_resolved() and ticket.handovers == 1 and ticket.ledger.late_replies == 1
 }
