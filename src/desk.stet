@@ -6,7 +6,7 @@ import ./calendar { Schedule }
 import ./ledger { ClockKind, Promise }
 
 // A length of time, written like 45m, 1h30m or 2d.
-pub data Length { minutes: Int } where minutes >= 0
+pub data Length { minutes: Int, is_in_days: Bool = false } where minutes >= 0
 
 pub Length is Shown {
   fn text(self) -> Text { "{@minutes}m" }
@@ -18,8 +18,17 @@ pub Length is FromText {
   fn read(text: Str) -> Length? {
     micros = (try time.parse_duration(text)).micros()
     minute = 1m.micros()
-    if micros >= 0 and micros % minute == 0 { Length { minutes: micros / minute } } else { none }
+    if micros < 0 or micros % minute != 0 { return none }
+
+    Length { minutes: micros / minute, is_in_days: has_days(text) }
   }
+}
+
+const between_units = ascii_set_where(byte => not byte.is_letter())
+
+// Whether any unit is days, weeks or years, as in 1d4h, 2 weeks or P1DT4H.
+fn has_days(length: Str) -> Bool {
+  length.lower_ascii().split_in(between_units).any(unit => unit.get(0) is some('d' | 'w' | 'y'))
 }
 
 pub type PositiveLength = Length where it.minutes > 0, "must be at least a minute"
@@ -130,6 +139,7 @@ pub fn parse(source: [u8]) -> Desk {
   check_names("priorities", desk.priorities.map(priority => priority.name))
   check_names("topics", desk.topics.map(topic => topic.skill))
   check_skills(desk)
+  for priority in desk.priorities { check_promises(priority) }
   desk
 }
 
@@ -140,6 +150,18 @@ fn check_names(list: Str, names: [Name]) {
   for name in names {
     if seen.has(name) { fail Invalid { message: "\"{list}\" has \"{name}\" twice" } }
     seen.add(name)
+  }
+}
+
+fn check_promises(priority: Priority) {
+  is_in_days = priority.first_reply.is_in_days
+    or priority.next_reply.is_in_days
+    or priority.resolution?.is_in_days == true
+  if priority.clock == :business and is_in_days {
+    fail Invalid {
+      message: "write the business promises of priority \"{priority.name}\" in hours and minutes, "
+        + "since a day could mean 8 hours or 24",
+    }
   }
 }
 

@@ -1,8 +1,8 @@
 import ./fixtures { example_json, february, small_json }
 
-// Why the example is refused once `from` has been replaced.
-fn refusal(from: Str, to: Str) -> Text {
-  _ = parse(example_json.replace(from, to)) catch e { return e.message }
+// Why a desk is refused once `from` has been replaced.
+fn refusal(from: Str, to: Str, source: Str = example_json) -> Text {
+  _ = parse(source.replace(from, to)) catch e { return e.message }
   "accepted"
 }
 
@@ -16,7 +16,7 @@ test "the example is read" {
 }
 
 test "a length is whole minutes" {
-  expect Length.read("1d2h3m") == Length { minutes: 1563 }
+  expect Length.read("1d2h3m") == Length { minutes: 1563, is_in_days: true }
   expect Length.read(each("", "15", "90s", "-5m", "soon")) is none
 }
 
@@ -90,7 +90,7 @@ test "a wrong holiday is refused with its place" {
 }
 
 test "a clock is always or business" {
-  expect refusal(`"share": 60`, `"clock": ` + each(`"always"`, `"business"`)) == "accepted"
+  expect refusal(`"resolution": "5d"`, `"clock": ` + each(`"always"`, `"business"`)) == "accepted"
   expect refusal(
     `"share": 60`,
     `"clock": ` + each(`"Business"`, `"office"`, `""`, "1", "null", `{"business": null}`),
@@ -107,4 +107,23 @@ test "a region's own business hours inherit nothing, and have to be complete" {
 
   missing = each(`"zone": "UTC", `, `"days": "sat", `, `, "hours": "10:00-11:00"`)
   expect refusal(`"Europe"`, fields.replace(missing, "")).starts_with(`"regions[1].business_hours`)
+}
+
+// Why the small desk is refused with this clock, and this length for each promise in turn.
+fn promising(length: Str, clock: Str) -> Text {
+  (field, usual) = each(("first_reply", "1h"), ("next_reply", "4h"), ("resolution", "12h"))
+  changed = "\"{field}\": \"{length}\", \"clock\": \"{clock}\""
+  refusal("\"{field}\": \"{usual}\"", changed, small_json)
+}
+
+test "a business promise can't be in days, however they're written" {
+  length = each("1d4h", "0d4h", "0.5d", "2 days", "1w", "1 week", "1y", "P1DT4H", "P1W")
+  expect promising(length, "always") == "accepted"
+  expect promising(length, "business")
+    .starts_with(`write the business promises of priority "normal"`)
+}
+
+test "a business promise may be any number of hours" {
+  expect promising(each("24h", "1000h30m", "4 hours", "120 seconds", "PT48H"), "business")
+    == "accepted"
 }
