@@ -93,3 +93,177 @@ test "a reader that goes away ends the tool with 141" with scenarios {
     expect process.wait_for_exit(1m) == 141
   })
 }
+
+fn expect_output(described: Str, command: Str, stdout: Str) {
+  with_tool(() => {
+    scenarios.write_file("desk.json", described)
+    expect run_command(command) == CommandResult { exit_code: 0, stdout }
+  })
+}
+
+test "a business story skips the holidays and the weekend between them" with scenarios {
+  described = """
+    \{"starts": "2027-03-15",
+     "shifts": [
+      \{"name": "London", "team": "desk", "people": 1, "skills": ["api"],
+       "zone": "Europe/London", "days": "mon-fri", "hours": "09:00-17:00",
+       "holidays": ["2027-03-26", "2027-03-29"]},
+      \{"name": "Leeds", "team": "engineers", "people": 1, "skills": ["api"],
+       "zone": "Europe/London", "days": "mon-fri", "hours": "09:00-17:00",
+       "holidays": ["2027-03-26", "2027-03-29"]}],
+     "regions": [
+      \{"name": "UK", "tickets_per_week": 3, "answers_in": "90m",
+       "zone": "Europe/London", "days": "mon-fri", "hours": "09:00-17:00",
+       "holidays": ["2027-03-26", "2027-03-29"]}],
+     "priorities": [
+      \{"name": "standard", "clock": "business", "first_reply": "4h", "next_reply": "8h",
+       "resolution": "40h"}],
+     "topics": [
+      \{"skill": "api", "replies": 2, "reply_effort": "30m",
+       "escalation": \{"percent": 50, "effort": "3h"}}],
+     "rereading": \{"base": "10m", "per_reply": "2m"}}
+    """
+
+  told = """
+    From UK, about api, with priority standard. Times are in Europe/London.
+    The promise clock counts business hours only.
+
+    When              What happened                         Waited on         For  Promise clock
+    Thu 25 Mar 12:26  The customer opens it
+    Thu 25 Mar 12:26  London 1 picks it up
+    Thu 25 Mar 13:31  London 1 replies                      desk            1h 5m          1h 5m
+    Thu 25 Mar 13:59  The customer answers                  customer          28m          1h 5m
+    Thu 25 Mar 13:59  London 1 picks it up
+    Thu 25 Mar 14:12  London 1 escalates it                 desk              13m         1h 18m
+    Thu 25 Mar 14:12  Leeds 1 picks it up, rereads for 12m
+    Thu 25 Mar 17:00  Leeds 1 goes off shift
+    Tue 30 Mar 09:00  Leeds 1 picks it up
+    Tue 30 Mar 10:37  Leeds 1 reports back                  engineers  4d 19h 25m         5h 43m
+    Tue 30 Mar 10:37  London 1 picks it up
+    Tue 30 Mar 10:57  London 1 replies                      desk              20m          6h 3m
+
+    Resolved in 4d 21h 31m: 28m with the customer, 1h 38m with the desk and 4d 19h 25m with the engineers.
+    Late replies: 0 of 2. The promise to resolve it in 40h was kept.
+
+    """
+
+  expect_output(described, "story desk.json 5 --policy one-owner --months 1 --seed 25", told)
+}
+
+test "a reply in the night after a promise is used up at closing is on time" with scenarios {
+  described = """
+    \{"starts": "2027-02-01",
+     "shifts": [
+      \{"name": "Denver", "team": "desk", "people": 1, "skills": ["api"],
+       "zone": "America/Denver", "days": "mon-fri", "hours": "10:00-18:00"}],
+     "regions": [
+      \{"name": "UK", "tickets_per_week": 2, "answers_in": "90m",
+       "zone": "Europe/London", "days": "mon-fri", "hours": "09:00-17:00"}],
+     "priorities": [
+      \{"name": "standard", "clock": "business", "first_reply": "2h56m", "next_reply": "4h"}],
+     "topics": [
+      \{"skill": "api", "replies": 1, "reply_effort": "20m"}],
+     "rereading": \{"base": "10m", "per_reply": "2m"}}
+    """
+
+  told = """
+    From UK, about api, with priority standard. Times are in Europe/London.
+    The promise clock counts business hours only.
+
+    When              What happened          Waited on     For  Promise clock
+    Mon 01 Feb 14:04  The customer opens it
+    Mon 01 Feb 17:00  Denver 1 picks it up
+    Mon 01 Feb 17:20  Denver 1 replies       desk       3h 16m         2h 56m
+
+    Resolved in 3h 16m: 0m with the customer, 3h 16m with the desk and 0m with the engineers.
+    Late replies: 0 of 1.
+
+    """
+
+  expect_output(described, "story desk.json 1 --months 1 --seed 1", told)
+}
+
+test "a region's own business hours decide how late a reply is" with scenarios {
+  described = """
+    \{"starts": "2027-02-01",
+     "shifts": [
+      \{"name": "Dublin", "team": "desk", "people": 1, "skills": ["api"],
+       "zone": "Europe/Dublin", "days": "mon-fri", "hours": "09:00-17:00",
+       "holidays": ["2027-02-08..2027-02-12"]},
+      \{"name": "Weekend", "team": "desk", "people": 1, "skills": ["api"],
+       "zone": "Europe/Dublin", "days": "sat", "hours": "09:00-17:00"}],
+     "regions": [
+      \{"name": "Asia", "tickets_per_week": 2, "answers_in": "90m",
+       "zone": "Asia/Tokyo", "days": "mon-fri", "hours": "09:00-17:00",
+       "holidays": ["2027-02-11"],
+       "business_hours": \{"zone": "America/New_York", "days": "sun-thu", "hours": "19:00-05:00",
+        "holidays": ["2027-02-09"]}}],
+     "priorities": [
+      \{"name": "standard", "clock": "business", "first_reply": "4h", "next_reply": "8h",
+       "resolution": "25h"}],
+     "topics": [
+      \{"skill": "api", "replies": 2, "reply_effort": "30m"}],
+     "rereading": \{"base": "10m", "per_reply": "2m"}}
+    """
+
+  told = """
+    From Asia, about api, with priority standard. Times are in Asia/Tokyo.
+    The promise clock counts business hours only.
+
+    When              What happened                         Waited on         For  Promise clock
+    Mon 08 Feb 09:34  The customer opens it
+    Sat 13 Feb 18:00  Weekend 1 picks it up
+    Sat 13 Feb 18:49  Weekend 1 replies, 35h 26m late       desk        5d 9h 15m        39h 26m
+    Mon 15 Feb 09:43  The customer answers                  customer   1d 14h 54m        39h 26m
+    Mon 15 Feb 18:00  Dublin 1 takes over, rereads for 12m
+    Mon 15 Feb 18:41  Dublin 1 replies, 58m late            desk           8h 58m        48h 24m
+
+    Resolved in 7d 9h 7m: 1d 14h 54m with the customer, 5d 18h 13m with the desk and 0m with the engineers.
+    Late replies: 2 of 2. The promise to resolve it in 25h was missed.
+
+    """
+
+  expect_output(described, "story desk.json 4 --policy follow-the-sun --months 1 --seed 2", told)
+}
+
+test "a business ticket is rescued from a holiday, but not from a weekend" with scenarios {
+  described = """
+    \{"starts": "2027-02-01",
+     "shifts": [
+      \{"name": "Dublin", "team": "desk", "people": 1, "skills": ["api"],
+       "zone": "Europe/Dublin", "days": "mon-fri", "hours": "09:00-17:00",
+       "holidays": ["2027-02-16..2027-02-19"]},
+      \{"name": "Denver", "team": "desk", "people": 1, "skills": ["api"],
+       "zone": "America/Denver", "days": "mon-fri", "hours": "09:00-17:00"}],
+     "regions": [
+      \{"name": "Americas", "tickets_per_week": 2, "answers_in": "90m",
+       "zone": "America/New_York", "days": "mon-fri", "hours": "09:00-17:00"}],
+     "priorities": [
+      \{"name": "standard", "clock": "business", "first_reply": "8h", "next_reply": "8h"}],
+     "topics": [
+      \{"skill": "api", "replies": 4, "reply_effort": "20m"}],
+     "rereading": \{"base": "10m", "per_reply": "2m"}}
+    """
+
+  told = """
+    From Americas, about api, with priority standard. Times are in America/New_York.
+    The promise clock counts business hours only.
+
+    When              What happened                         Waited on        For  Promise clock
+    Fri 12 Feb 10:28  The customer opens it
+    Fri 12 Feb 10:28  Dublin 1 picks it up
+    Fri 12 Feb 11:03  Dublin 1 replies                      desk             35m            35m
+    Fri 12 Feb 12:11  The customer answers                  customer       1h 8m            35m
+    Mon 15 Feb 04:00  Dublin 1 picks it up
+    Mon 15 Feb 04:20  Dublin 1 replies                      desk       2d 16h 9m         5h 24m
+    Mon 15 Feb 12:24  The customer answers                  customer       8h 4m         5h 24m
+    Mon 15 Feb 12:24  Denver 1 takes over, rereads for 14m
+    Mon 15 Feb 12:48  Denver 1 replies                      desk             24m         5h 48m
+
+    Resolved in 3d 2h 20m: 9h 12m with the customer, 2d 17h 8m with the desk and 0m with the engineers.
+    Late replies: 0 of 3.
+
+    """
+
+  expect_output(described, "story desk.json 7 --policy rescue --months 1 --seed 58", told)
+}

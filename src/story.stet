@@ -3,7 +3,7 @@ import unicode
 import ./business_hours { BusinessHours }
 import ./calendar { Minute, TimeZone, minutes_per_day }
 import ./desk { Team }
-import ./ledger { Ledger, Turn }
+import ./ledger { ClockKind, Ledger, Turn }
 import ./staff { Person }
 import ./study { Study }
 import ./ticket { Sitting, Ticket }
@@ -24,8 +24,13 @@ pub fn render(study: Study, ticket: Ticket) -> Text {
     story.add_turn(turn, ticket.sittings.filter(sitting => sitting.span.overlap(turn.span) > 0))
   }
 
+  clock_note = match priority.clock {
+    :always => ""
+    :business => "The promise clock counts business hours only.\n"
+  }
+
   "From {region.name}, about {ticket.skill}, with priority {priority.name}. "
-    + "Times are in {story.zone}.\n\n"
+    + "Times are in {story.zone}.\n{clock_note}\n"
     + unicode.format_table(story.rows, [:left, :left, :left, :right, :right])
     + "\n"
     + ending(ticket.ledger)
@@ -58,8 +63,9 @@ fn Story.add_turn(edit self, turn: Turn, sittings: [Sitting]) {
   clock_when_due = @ledger.promise_clock + @ledger.time_left()
   @ledger.record(turn.move, turn.span.end, edit @business_hours)
   overdue = @ledger.promise_clock - clock_when_due
+  clock = @ledger.promise.clock
   deed: Text = match turn.move {
-    :reply if overdue > 0 => "replies, {length(overdue)} late"
+    :reply if overdue > 0 => "replies, {length_on(clock, overdue)} late"
     :reply => "replies"
     :escalate => "escalates it"
     :investigate => "reports back"
@@ -67,7 +73,11 @@ fn Story.add_turn(edit self, turn: Turn, sittings: [Sitting]) {
     :reopen => "reopens it"
   }
 
-  figures = ["{turn.move.party.name}", length(turn.span.minutes()), length(@ledger.promise_clock)]
+  figures = [
+    "{turn.move.party.name}",
+    length(turn.span.minutes()),
+    length_on(clock, @ledger.promise_clock),
+  ]
   @add_event(turn.span.end, "{mover} {deed}", figures)
 }
 
@@ -89,15 +99,20 @@ fn ending(ledger: Ledger) -> Text {
 
   if ledger.promise.resolution is some(allowed) {
     verdict = if ledger.is_resolution_late() { "missed" } else { "kept" }
-    text.add(" The promise to resolve it in {length(allowed)} was {verdict}.")
+    promised = length_on(ledger.promise.clock, allowed)
+    text.add(" The promise to resolve it in {promised} was {verdict}.")
   }
 
   text + "\n"
 }
 
-fn length(minutes: Int) -> Text {
+fn length(minutes: Int) -> Text { length_on(:always, minutes) }
+
+// Business time has no days, since one could mean 8 hours or 24.
+fn length_on(clock: ClockKind, minutes: Int) -> Text {
   if minutes == 0 { return "0m" }
 
-  parts = [(minutes / minutes_per_day, "d"), (minutes / 60 % 24, "h"), (minutes % 60, "m")]
+  days = if clock == :business { 0 } else { minutes / minutes_per_day }
+  parts = [(days, "d"), (minutes / 60 - 24 * days, "h"), (minutes % 60, "m")]
   parts.filter(((count, _)) => count > 0).map(((count, unit)) => "{count}{unit}").join(" ")
 }

@@ -69,3 +69,4 @@ test "a story has its own region's clock, and a promise met on the minute is kep
 }
 
 expect [0, 59, 60, 1441].map(length) == ["0m", "59m", "1h", "1d 1m"]
+expect [0, 1440, 2366].map(minutes => length_on(:business, minutes)) == ["0m", "24h", "39h 26m"]
