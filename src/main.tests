@@ -267,3 +267,117 @@ test "a business ticket is rescued from a holiday, but not from a weekend" with 
 
   expect_output(described, "story desk.json 7 --policy rescue --months 1 --seed 58", told)
 }
+
+fn under_every_policy(rows: [Str]) -> Text {
+  var listed = "policy,ticket,region,skill,priority,opened,minutes,customer_minutes,desk_minutes,"
+    + "engineer_minutes,replies,late_replies,late_resolution,escalations,reopenings,handovers,"
+    + "rereading_minutes\n"
+  for policy in Policy.all {
+    for row in rows { listed.add("{policy},{row}\n") }
+  }
+
+  listed
+}
+
+test "a region's holidays leave tickets out, and the numbering closes up" with scenarios {
+  described = """
+    \{"starts": "2027-12-15",
+     "shifts": [
+      \{"name": "Dublin", "team": "desk", "people": 1, "skills": ["api"],
+       "zone": "Europe/Dublin", "days": "mon-fri", "hours": "09:00-17:00"}],
+     "regions": [
+      \{"name": "Europe", "tickets_per_week": 1.5, "answers_in": "90m",
+       "zone": "Europe/Berlin", "days": "mon-fri", "hours": "09:00-17:00",
+       "holidays": ["2028-01-06", "2027-12-24..2028-01-02", "2027-12-31", "2031-05-01"]}],
+     "priorities": [
+      \{"name": "normal", "first_reply": "4h", "next_reply": "12h"}],
+     "topics": [
+      \{"skill": "api", "replies": 6, "reply_effort": "30m"}],
+     "rereading": \{"base": "10m", "per_reply": "2m"}}
+    """
+
+  listed = under_every_policy([
+    "1,Europe,api,normal,2027-12-23T15:54+01:00,17324,16929,395,0,8,0,false,0,0,0,0",
+    "2,Europe,api,normal,2028-01-11T10:07+01:00,3135,2686,449,0,10,0,false,0,0,0,0",
+    "3,Europe,api,normal,2028-01-11T11:02+01:00,1476,1226,250,0,4,0,false,0,0,0,0",
+  ])
+
+  expect_output(described, "tickets desk.json --months 1 --seed 30", listed)
+}
+
+test "the reply that's due first is written first, across both kinds of clock" with scenarios {
+  described = """
+    \{"starts": "2027-02-01",
+     "shifts": [
+      \{"name": "Dublin", "team": "desk", "people": 1, "skills": ["api"],
+       "zone": "Europe/Dublin", "days": "mon-fri", "hours": "09:00-17:00",
+       "holidays": ["2027-02-01..2027-02-07"]}],
+     "regions": [
+      \{"name": "UK", "tickets_per_week": 1, "answers_in": "90m",
+       "zone": "Europe/London", "days": "mon-fri", "hours": "09:00-17:00"}],
+     "priorities": [
+      \{"name": "gold", "clock": "always", "first_reply": "3d", "next_reply": "3d"},
+      \{"name": "standard", "clock": "business", "first_reply": "40h", "next_reply": "40h"}],
+     "topics": [
+      \{"skill": "api", "replies": 1, "reply_effort": "30m"}],
+     "rereading": \{"base": "10m", "per_reply": "2m"}}
+    """
+
+  listed = under_every_policy([
+    "1,UK,api,standard,2027-02-03T12:52+00:00,7008,0,7008,0,1,0,false,0,0,0,0",
+    "2,UK,api,gold,2027-02-04T11:18+00:00,5649,0,5649,0,1,1,false,0,0,0,0",
+    "3,UK,api,standard,2027-02-10T14:30+00:00,13,0,13,0,1,0,false,0,0,0,0",
+    "4,UK,api,standard,2027-02-15T10:18+00:00,28,0,28,0,1,0,false,0,0,0,0",
+  ])
+
+  expect_output(described, "tickets desk.json --months 1 --seed 15", listed)
+}
+
+fn expect_refused(described: Str, command: Str, named: Str) {
+  with_tool(() => {
+    scenarios.write_file("desk.json", described)
+    refused = run_command(command)
+    expect refused.exit_code == 1 and refused.stdout == "" and refused.stderr.contains(named)
+  })
+}
+
+test "a business promise in days exits with 1" with scenarios {
+  described = """
+    \{"starts": "2027-02-01",
+     "shifts": [
+      \{"name": "Dublin", "team": "desk", "people": 1, "skills": ["api"],
+       "zone": "Europe/Dublin", "days": "mon-fri", "hours": "09:00-17:00"}],
+     "regions": [
+      \{"name": "UK", "tickets_per_week": 1, "answers_in": "90m",
+       "zone": "Europe/London", "days": "mon-fri", "hours": "09:00-17:00"}],
+     "priorities": [
+      \{"name": "standard", "clock": "business", "first_reply": "4h", "next_reply": "8h",
+       "resolution": "1d4h"}],
+     "topics": [
+      \{"skill": "api", "replies": 1, "reply_effort": "30m"}],
+     "rereading": \{"base": "10m", "per_reply": "2m"}}
+    """
+
+  expect_refused(described, "compare desk.json", "standard")
+}
+
+test "a range of holidays that ends before it starts exits with 1" with scenarios {
+  described = """
+    \{"starts": "2027-02-01",
+     "shifts": [
+      \{"name": "Dublin", "team": "desk", "people": 1, "skills": ["api"],
+       "zone": "Europe/Dublin", "days": "mon-fri", "hours": "09:00-17:00",
+       "holidays": ["2027-02-12..2027-02-08"]}],
+     "regions": [
+      \{"name": "UK", "tickets_per_week": 1, "answers_in": "90m",
+       "zone": "Europe/London", "days": "mon-fri", "hours": "09:00-17:00"}],
+     "priorities": [
+      \{"name": "standard", "clock": "business", "first_reply": "4h", "next_reply": "8h",
+       "resolution": "28h"}],
+     "topics": [
+      \{"skill": "api", "replies": 1, "reply_effort": "30m"}],
+     "rereading": \{"base": "10m", "per_reply": "2m"}}
+    """
+
+  expect_refused(described, "compare desk.json", "holidays")
+}
