@@ -18,21 +18,39 @@ const promises = [(30, 90, 600), (240, 1200, 3000)]  // The first reply, the nex
 const usual_reply = 20
 const usual_investigation = 120
 
-// In UTC, on the first `days` days of the week.
-type Hours { from: Int, length: Int, days: Int }
+// In UTC, on the first `days` days of the week. Holidays are days of February, from 1.
+type Hours { from: Int, length: Int, days: Int, holidays: List<(Int, Int)> = [] }
 
 fn Hours.has(self, minute: Int) -> Bool {
   since_monday = (minute - monday - @from * 60).floor_mod(7 * day)
-  since_monday / day < @days and since_monday % day < @length * 60
+  started_on = (minute - monday - @from * 60).floor_div(day) + 1
+  since_monday / day < @days
+    and since_monday % day < @length * 60
+    and not @holidays.any(((first, last)) => first <= started_on <= last)
 }
 
 type Agent { team: Team, topics: List<Int>, hours: Hours }
-type World { agents: List<Agent>, regions: List<Hours>, base: Int, per_reply: Int }
+
+type World {
+  agents: List<Agent>,
+  regions: List<Hours>,
+  base: Int,
+  per_reply: Int,
+  business_hours: List<Hours?> = [none, none],  // For each region.
+  is_business: List<Bool> = [false, false],     // For each priority.
+}
+
+fn World.counts(self, script: Script, minute: Int) -> Bool {
+  if not @is_business[script.priority] { return true }
+  if @business_hours[script.region] is some(own) { return own.has(minute) }
+  @regions[script.region].has(minute)
+}
 
 type Outcome {
   customer: Int = 0,
   desk: Int = 0,
   engineers: Int = 0,
+  promise_clock: Int = 0,
   late_replies: Int = 0,
   is_resolution_late: Bool = false,
   handovers: Int = 0,
@@ -47,6 +65,7 @@ type Case {
   progress: Int = 0,
   replies: Int = 0,
   clock: Int = 0,
+  due: Int? = none,  // While the customer is waiting for a reply.
   owners: Map<Team, Int> = Map(),
   holder: Int? = none,
   is_released: Bool = false,
@@ -71,6 +90,16 @@ fn Case.time_left(self) -> Int {
   allowed - @clock
 }
 
+// The last minute at which a reply would be on time.
+fn World.look_ahead(self, case: Case, now: Int) -> Int {
+  var minute = now, left = case.time_left()
+  loop {
+    if @counts(case.script, minute) { left -= 1 }
+    if left < 0 { return minute }
+    minute += 1
+  }
+}
+
 fn World.releases(self, policy: Policy, case: Case, now: Int) -> Bool {
   owner = case.owner() else return false
   hours = @agents[owner].hours
@@ -82,7 +111,7 @@ fn World.releases(self, policy: Policy, case: Case, now: Int) -> Bool {
       var back = now
       while not hours.has(back) { back += 60 - back % 60 }
       work = usual_reply + if case.team() == :engineers { usual_investigation } else { 0 }
-      back > now and back - now + work > case.time_left()
+      back > now and case.due is some(due) and back + work > due
     }
   }
 }
@@ -94,8 +123,11 @@ fn World.is_local(self, agent: Agent, script: Script) -> Bool {
     .all(other => 2 * hours_shared(agent.hours, customer) >= hours_shared(other.hours, customer))
 }
 
+// In the week of new tickets.
 fn hours_shared(a: Hours, b: Hours) -> Int {
-  List.filled_by(7 * 24, hour => hour * 60).count(minute => a.has(minute) and b.has(minute))
+  List
+    .filled_by(7 * 24, hour => monday + hour * 60)
+    .count(minute => a.has(minute) and b.has(minute))
 }
 
 fn World.may_take(self, policy: Policy, id: Int, case: Case, now: Int) -> Bool {
@@ -111,8 +143,12 @@ fn World.may_take(self, policy: Policy, id: Int, case: Case, now: Int) -> Bool {
 fn Case.live(edit self, world: World, now: Int) {
   if @team() is some(team) {
     if team == :desk { @outcome.desk += 1 } else { @outcome.engineers += 1 }
-    @clock += 1
-    @outcome.is_resolution_late = @outcome.desk + @outcome.engineers > promises[@script.priority].2
+    if world.counts(@script, now) {
+      @clock += 1
+      @outcome.promise_clock += 1
+    }
+
+    @outcome.is_resolution_late = @outcome.promise_clock > promises[@script.priority].2
   } else {
     @outcome.customer += 1
     if world.regions[@script.region].has(now) { @progress += 1 }
@@ -136,6 +172,7 @@ fn Case.live(edit self, world: World, now: Int) {
     @give_others_to_read(world.per_reply)
     @replies += 1
     @clock = 0
+    @due = none
   }
 
   @at += 1
@@ -158,12 +195,13 @@ fn World.play(self, policy: Policy, scripts: [Script]) -> List<Outcome> {
     for index, edit case in cases {
       if case.holder is some(id) and not @agents[id].hours.has(now) { case.holder = none }
       if case.is_open(now) and case.team() is not none and case.holder is none {
+        if case.due is none { case.due = @look_ahead(case, now) }
         if @releases(policy, case, now) { case.is_released = true }
         waiting.push(index)
       }
     }
 
-    for index in waiting.sorted_by(at => cases[at].time_left()) {
+    for index in waiting.sorted_by(at => cases[at].due else panic("it was just set")) {
       able = agent_ids.filter(id => {
         cases.all(case => case.holder != id) and @may_take(policy, id, cases[index], now)
       })
@@ -235,7 +273,10 @@ fn draw_script(edit rng: Rng, grain: Int) -> Script {
 
 fn Hours.schedule(self) -> Flat<Schedule> {
   clock = "{@from.zero_pad(2)}:00-{((@from + @length) % 24).zero_pad(2)}:00"
-  Flat(schedule("UTC", ["mon-fri", "mon-sat", "mon-sun"][@days - 5], clock))
+  off = @holidays.map(((first, last)) => "2027-02-{first.zero_pad(2)}..2027-02-{last.zero_pad(2)}")
+  Flat(
+    schedule("UTC", ["mon-fri", "mon-sat", "mon-sun"][@days - 5], clock, off.map(text => text[..]))
+  )
 }
 
 fn length(minutes: Int) -> Length { Length { minutes } }
@@ -250,15 +291,17 @@ fn World.desk(self) -> Desk {
       skills: agent.topics.map(topic => skills[topic]),
       schedule: agent.hours.schedule(),
     }),
-    regions: @regions.map(hours => Region {
+    regions: List.filled_by(@regions.size, at => Region {
       ..small_desk().regions[0],
-      schedule: hours.schedule(),
+      schedule: @regions[at].schedule(),
+      business_hours: @business_hours[at].map(hours => hours.schedule().value),
     }),
-    priorities: promises.map(((first, next, resolution)) => Priority {
+    priorities: List.filled_by(promises.size, at => Priority {
       name: "priority",
-      first_reply: length(first),
-      next_reply: length(next),
-      resolution: length(resolution),
+      first_reply: length(promises[at].0),
+      next_reply: length(promises[at].1),
+      resolution: length(promises[at].2),
+      clock: if @is_business[at] { :business } else { :always },
     }),
     topics: skills.map(skill => Topic {
       skill,
@@ -275,6 +318,7 @@ fn outcome_of(played: Ticket) -> Outcome {
     customer: played.ledger.with_customer,
     desk: played.ledger.with_desk,
     engineers: played.ledger.with_engineers,
+    promise_clock: played.ledger.promise_clock,
     late_replies: played.ledger.late_replies,
     is_resolution_late: played.ledger.is_resolution_late(),
     handovers: played.handovers,
@@ -337,4 +381,37 @@ fn expect_agreement_at_midnight(seed: Int, policy: Policy) {
 test "the model agrees when workdays, jobs and customers' waits end in the same minute" {
   set_time_limit(120s)
   expect_agreement_at_midnight(each(0..100), each(Policy.all))
+}
+
+fn draw_holidays(edit rng: Rng) -> List<(Int, Int)> {
+  List.filled_by(rng.below(3), _ => {
+    first = rng.between(1, 10)
+    (first, first + rng.below(4))
+  })
+}
+
+fn expect_agreement_in_business_hours(seed: Int, policy: Policy) {
+  var rng = random.new(seed)
+  var world = draw_world(edit rng)
+  for edit agent in world.agents { agent.hours.holidays = draw_holidays(edit rng) }
+  for edit hours in world.regions { hours.holidays = draw_holidays(edit rng) }
+  for edit own in world.business_hours {
+    if rng.chance(0.5) {
+      own = Hours { ..draw_hours(edit rng), holidays: draw_holidays(edit rng) }
+    }
+  }
+
+  for edit is_business in world.is_business { is_business = rng.chance(0.6) }
+  grain = [1, 30][rng.below(2)]
+  scripts = List.filled_by(rng.between(1, 10), _ => draw_script(edit rng, grain))
+  world.expect_agreement(policy, scripts)
+}
+
+test "the model agrees on holidays and business hours" (seed: Int, policy: Policy) {
+  expect_agreement_in_business_hours(seed, policy)
+}
+
+test "the model agrees on a fixed set of desks with holidays and business hours" {
+  set_time_limit(120s)
+  expect_agreement_in_business_hours(each(0..60), each(Policy.all))
 }
