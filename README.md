@@ -60,19 +60,58 @@ Start from [examples/three-sites.json](examples/three-sites.json). A field in br
 |-|-|
 | `starts` | The first day, which decides when daylight saving time falls. |
 | `shifts` | Each has a `name`, a `team` (`desk` or `engineers`), a number of `people`, their `skills` and a schedule. |
-| `regions` | Each has a `name`, `tickets_per_week`, a schedule, and `answers_in`: the average working time that a customer takes to answer. |
-| `priorities` | Each has a `name`, a [`share`] of the tickets, and the promises `first_reply`, `next_reply` and [`resolution`]. |
+| `regions` | Each has a `name`, `tickets_per_week`, a schedule, [`business_hours`], and `answers_in`: the average working time that a customer takes to answer. |
+| `priorities` | Each has a `name`, a [`share`] of the tickets, a [`clock`] (`always` or `business`), and the promises `first_reply`, `next_reply` and [`resolution`]. |
 | `topics` | Each has the `skill` that it needs, a [`share`], the average `replies` and `reply_effort`, a [`reopen_percent`], and an [`escalation`] with its `percent` and the engineers' average `effort`. |
 | [`reopens_after`] | The average working time before a customer reopens a ticket. It's `16h` by default. |
 | `rereading` | Catching up on an unfamiliar case takes `base`, plus `per_reply` for each earlier reply. |
 
-A schedule is a `zone` (`Europe/Dublin`), `days` (`mon-fri`, `sun-thu` or `sat,sun`) and `hours`
-(`09:00-17:30`, `22:00-06:00` or `00:00-24:00`). Lengths of time look like `45m`, `1h30m` or `2d`,
-where a day is 24 hours. Shares are whole-number weights, and 1 by default. Name a zone by its city:
-`EST`, `MST` and `GMT` are accepted, but have no daylight saving time.
+A schedule is a `zone` (`Europe/Dublin`), `days` (`mon-fri`, `sun-thu` or `sat,sun`), `hours`
+(`09:00-17:30`, `22:00-06:00` or `00:00-24:00`) and [`holidays`]. Lengths of time look like `45m`,
+`1h30m` or `2d`, where a day is 24 hours. Shares are whole-number weights, and 1 by default. Name a
+zone by its city: `EST`, `MST` and `GMT` are accepted, but have no daylight saving time.
 
-Promises are measured on the promise clock. It runs day and night while the desk or the engineers
-have the ticket, and stops while the customer has it. [NOTES.md](NOTES.md) has the finer rules.
+Promises are measured on the promise clock. By default it runs day and night while the desk or the
+engineers have the ticket, and stops while the customer has it. [NOTES.md](NOTES.md) has the finer
+rules.
+
+## Holidays and business hours
+
+A second desk, [examples/business-hours.json](examples/business-hours.json), uses all of these:
+
+    tmp/main compare examples/business-hours.json
+
+Its American customers write six days a week, but their contracts go by New York's office hours:
+
+    {"name": "Americas", "tickets_per_week": 30, "answers_in": "90m",
+     "zone": "America/Chicago", "days": "mon-sat", "hours": "08:00-20:00",
+     "holidays": ["2027-11-25", "2027-12-25", "2028-01-01"],
+     "business_hours": {"zone": "America/New_York", "days": "mon-fri", "hours": "09:00-17:00",
+                        "holidays": ["2027-11-25", "2027-12-24", "2027-12-31"]}}
+
+    {"name": "standard", "share": 85, "clock": "business",
+     "first_reply": "8h", "next_reply": "8h", "resolution": "40h"}
+
+**`holidays`** are dates in the schedule's own zone, or ranges with both ends included, such as
+`2027-12-24..2028-01-03`. They may overlap, come in any order or lie outside the run. Hours that start
+on a holiday are dropped whole, even past midnight, and those from the day before are kept whole.
+- A shift doesn't work the dropped hours. The policies and "Time spent busy" go by those that are
+  left, and a shift with none shows `-`.
+- A region's customers don't answer or reopen in them. Tickets that would have opened then are left
+  out, and the numbering closes up. The others are drawn as without the holidays, so you can compare
+  the two runs.
+
+**`"clock": "business"`** makes a priority's three promises count only business hours. Those are the
+region's schedule, less its holidays, unless it has **`business_hours`**: a complete schedule that
+inherits nothing from the region, and affects only promises.
+- Write these promises in hours and minutes. `1d4h` is refused, since a day could mean 8 hours or 24.
+- If a promise is used up just at closing, a reply is on time up to the very minute of the next
+  opening.
+- A reply is due at the last real minute when it would be on time. That decides the order of work,
+  across both kinds of clock, and when `rescue` lets a ticket go.
+- People still work on business tickets whenever they're on shift.
+- A story gives the promise clock, lateness and the promise to resolve in business time, such as
+  `39h 26m`. Days to resolution and each party's waiting stay in real time.
 
 ## What's proved, and what's tested
 

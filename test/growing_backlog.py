@@ -30,7 +30,10 @@ for region in desk["regions"]:
 
 # With a century to reply, tickets pile up behind their owners under rescue too.
 patient = [{"name": "patient", "first_reply": "100y", "next_reply": "100y"}]
-for priorities in (desk["priorities"], patient):
+
+# A wait's business minutes mustn't take longer to count as the wait grows.
+business = [{"name": "standard", "clock": "business", "first_reply": "4h", "next_reply": "8h"}]
+for priorities in (desk["priorities"], patient, business):
     Path("desk.json").write_text(json.dumps({**desk, "priorities": priorities}))
     for policy in ("one-owner", "local-owner", "rescue", "follow-the-sun", "shared-queue"):
         expect_steady(policy)

@@ -1,6 +1,6 @@
 #!/bin/sh
 set -e
-# Runs the built program, $PROGRAM, on the example desk.
+# Runs the built program, $PROGRAM, on the example desks.
 desk="$(dirname "$0")/../examples/three-sites.json"
 
 # The policies are played on several cores, which mustn't show in the report.
@@ -8,6 +8,9 @@ desk="$(dirname "$0")/../examples/three-sites.json"
 "$PROGRAM" compare "$desk" > second
 diff first second
 grep -q '^Days to resolution' first
+
+"$PROGRAM" compare "$(dirname "$desk")/business-hours.json" > business
+grep -q '^  standard .*%$' business
 
 code=0
 "$PROGRAM" compare missing.json 2> err || code=$?
