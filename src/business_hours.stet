@@ -46,6 +46,7 @@ pub fn BusinessHours.minutes_in(edit self, span: Span) -> Int {
   claim result == @schedule.working_minutes(span.start, span.end)
 
   while not @is_listed_through(span.end) { @list_next_date() }
+  proof counts_are_right(self, span.start, span.end)
   @listed.count_in(span.start, span.end)
 }
 
@@ -59,7 +60,17 @@ pub fn BusinessHours.last_within(edit self, from: Minute, minutes: Int) -> Minut
 
   loop {
     last = @listed.nth_from(from, minutes) else end_of_time
-    if @is_listed_through(last) { return last }
+    if @is_listed_through(last) {
+      proof counts_are_right(self, from, last)
+      prove every end in from..=end_of_time {
+        (end <= last) == (@schedule.working_minutes(from, end) <= minutes)
+      } by {
+        calendar.working_minutes_add_up(@schedule, from, min(end, last), max(end, last))
+      }
+
+      return last
+    }
+
     @list_next_date()
   }
 }
@@ -73,4 +84,15 @@ fn BusinessHours.list_next_date(edit self) {
   date = @next_date else panic("some hours aren't listed yet")
   if @schedule.workday(date) is some(span) { @listed.add(span.start, span.end) }
   @next_date = if date.plus_days(1) is some(next) { @schedule.holidays.skip(next) } else { none }
+}
+
+proof fn counts_are_right(hours: BusinessHours, start: Minute, end: Minute) {
+  require hours.origin <= start
+    and Int.min_value() <= end <= Int.max_value()
+    and hours.is_listed_through(end)
+  claim hours.listed.members_in(start, end) == hours.schedule.working_minutes(start, end)
+
+  prove every minute in start..end {
+    hours.listed.has(minute) == hours.schedule.is_working(minute)
+  }
 }

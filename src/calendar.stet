@@ -169,7 +169,19 @@ pub spec fn Schedule.is_working(self, minute: Minute) -> Bool {
 }
 
 pub spec fn Schedule.working_minutes(self, start: Int, end: Int) -> Int {
+  opaque
+
+  claim 0 <= result <= max(end - start, 0)
+
   range_list(start, end).count(minute => @is_working(minute))
+}
+
+pub proof fn working_minutes_add_up(schedule: Schedule, start: Int, middle: Int, end: Int) {
+  require start <= middle <= end
+  claim schedule.working_minutes(start, end)
+    == schedule.working_minutes(start, middle) + schedule.working_minutes(middle, end)
+
+  range_list_join(start, middle, end)
 }
 
 // The hours that begin on this local date, if it has any.

@@ -138,18 +138,17 @@ pub fn Ledger.record(edit self, move: Move, now: Minute, edit hours: BusinessHou
   claim if move != :investigate { @with_engineers == old @with_engineers }
 
   span = Span { start: @last_move, end: now }
+  spent = if move.party == :customer { 0 } else { @promise.clock.minutes_in(span, edit hours) }
+  is_overdue = spent > @time_left()
   match move.party {
     :customer => @with_customer += span.minutes()
     :desk => @with_desk += span.minutes()
     :engineers => @with_engineers += span.minutes()
   }
 
-  if move.party != :customer {
-    @promise_clock += @promise.clock.minutes_in(span, edit hours)
-  }
-
+  @promise_clock += spent
   if move == :reply {
-    if @time_left() < 0 { @late_replies += 1 }
+    if is_overdue { @late_replies += 1 }
     @replies += 1
     @clock_at_last_reply = @promise_clock
   }
@@ -176,6 +175,13 @@ pub fn Ledger.reply_due(self, edit hours: BusinessHours) -> Minute {
     :business => {
       // This counts from the opening, since the time may have run out before the last move.
       so_far = hours.minutes_in(@life())
+      prove every now in @last_move..=end_of_time {
+        @business_hours.working_minutes(@opened, now)
+          == so_far + @business_hours.working_minutes(@last_move, now)
+      } by {
+        calendar.working_minutes_add_up(@business_hours, @opened, @last_move, now)
+      }
+
       hours.last_within(@opened, so_far + @time_left())
     }
   }

@@ -365,6 +365,11 @@ fn Simulation.start_job(edit self, route: Route) {
   (_, id) = queue.waiting.pop(is_earlier) else panic("the queue has a ticket")
   taker =
     best_taker(@workers, queue.takers, @tickets[id], @now) else panic("the queue has a free taker")
+  prove @places_of(id) == (old self).places_of(id) - 1
+  prove every other: TicketId {
+    other == id or @places_of(other) == (old self).places_of(other)
+  }
+
   @assign(id, taker)
 }
 

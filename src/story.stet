@@ -45,6 +45,7 @@ type Story {
   owner_names: Map<Team, Text> = Map(),
   rows: List<List<Text>> = [],
 }
+  claim identical(@business_hours.schedule, @ledger.business_hours)
 
 fn Story.add_event(edit self, at: Minute, event: Str, figures: [Text] = []) {
   var row: List<Text> = [@zone.format("%a %d %b %H:%M", at), event]
