@@ -180,8 +180,6 @@ pub proof fn working_minutes_add_up(schedule: Schedule, start: Int, middle: Int,
   require start <= middle <= end
   claim schedule.working_minutes(start, end)
     == schedule.working_minutes(start, middle) + schedule.working_minutes(middle, end)
-
-  range_list_join(start, middle, end)
 }
 
 // The hours that begin on this local date, if it has any.

@@ -178,8 +178,6 @@ pub fn Ledger.reply_due(self, edit hours: BusinessHours) -> Minute {
       prove every now in @last_move..=end_of_time {
         @business_hours.working_minutes(@opened, now)
           == so_far + @business_hours.working_minutes(@last_move, now)
-      } by {
-        calendar.working_minutes_add_up(@business_hours, @opened, @last_move, now)
       }
 
       hours.last_within(@opened, so_far + @time_left())

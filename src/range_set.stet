@@ -97,10 +97,8 @@ pub fn RangeSet.nth_from(self, start: Int, skipped: Int) -> Int? {
   below = @count_below(start) + skipped
   at = @runs.partition_point(one => one.count_through() <= below)
   prove at == 0 or @runs[at - 1].below + @runs[at - 1].end - @runs[at - 1].start <= below
-  prove at == @runs.size or below < @runs[at].below + @runs[at].end - @runs[at].start
   run = @runs.get(at) else {
     prove every end: Int { @members_in(start, end) <= skipped } by {
-      if start <= end { ranks_count_members(self, start, end) }
       rank_is_at_most_size(self, @runs.size, end)
     }
 
@@ -108,13 +106,13 @@ pub fn RangeSet.nth_from(self, start: Int, skipped: Int) -> Int? {
   }
 
   found = run.start + (below - run.below)
-  proof rank_is_at_most_size(self, @runs.size, start)
   prove run.start <= found < run.end
   proof rank_by_run(self, @runs.size, at, found)
   proof ranks_count_members(self, min(start, found), max(start, found))
   found
 }
 
+// A rank can be read from `at`, the first run that ends after the number.
 proof fn rank_by_run(set: RangeSet, count: Int, at: Int, number: Int) {
   require 0 <= at <= count <= set.runs.size
   require at == 0 or set.runs[at - 1].end <= number

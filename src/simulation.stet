@@ -307,6 +307,12 @@ fn Simulation.pass_on(edit self, id: TicketId) {
     if not @queues.has(route) { @queues[route] = Queue { takers: @takers(route) } }
     edit queue = @queues.get(route) else panic("the queue was just made")
     queue.waiting.push((due, id), is_earlier)
+
+    // Without this step, the proof needs a long search.
+    prove every other: TicketId {
+      @queues.values().sum(one => times_in(one.waiting, other))
+        == (old @queues).values().sum(one => times_in(one.waiting, other)) + Int(other == id)
+    }
   } else {
     hours = @desk.regions[ticket.script.region].schedule.value
     @incoming.push((hours.after_working(@now, ticket.step().effort), id), is_earlier)
