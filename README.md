@@ -122,16 +122,20 @@ Proved:
 - **Whose minute it is.** Each minute from a ticket's opening to its latest move is charged to exactly
   one party: the one whose move the ticket was waiting for. Over many tickets, each party's minutes go
   to its own total, and the three totals add up to those tickets' lives.
-- **The promise clock.** It counts all of those minutes but the customer's. A reply or a resolution
-  counts as late exactly when that clock ran longer for it than the ticket's own priority promises.
-  A handover leaves the clock as it was, and no work on a ticket turns it back. Adding a run to a
-  policy's totals adds exactly its tickets' late replies and late resolutions.
+- **The promise clock.** An `always` clock counts all of those minutes but the customer's. Of those,
+  a `business` clock counts every one that's in the business hours of the ticket's own region, less
+  their holidays, and no other. A reply or a resolution counts as late exactly when the clock ran
+  longer for it than the ticket's own priority promises. A handover leaves the clock as it was, and
+  no work on a ticket turns it back. Adding a run to a policy's totals adds exactly its tickets'
+  late replies and late resolutions.
+- **When a reply is due.** That's the last minute at which it would be on time. For a reply that was
+  already late at the ticket's latest move, it's only proved to be before that move.
 - **Who gets a ticket.** It's only handed to someone whose shift has its topic's skill, is in the team
   that it's waiting for, and is at work at that minute of the simulation. The same goes for every
   minute that anyone works on it.
 - **When a shift is at work.** That's only between its local start and end, beginning on one of its
-  days. A local time means the first instant when the zone's clocks show it, in the years 1 to 9998.
-  The zones' rules are taken on trust from the time zone library.
+  days that isn't in its holidays. A local time means the first instant when the zone's clocks show
+  it, in the years 1 to 9998. The zones' rules are taken on trust from the time zone library.
 - **Where a ticket is.** It's never with two people, or both worked on and waiting, and an unresolved
   one never drops out of the queues.
 - **A fair comparison.** A run that finishes has just the tickets that were drawn for its seed and
@@ -143,14 +147,18 @@ The compiler also checks that the program never reads the clock or the system's 
 Checked at run time, where a failure would stop the program:
 - A conversation ends with a reply, and no move is dated before the one that it follows.
 - Nobody works on a step for longer than it needs.
+- Holidays and business hours are in order when they're indexed.
 
 Only tested:
 - Which person each policy picks, when each move is made, and what rereading costs. These are
-  compared with a separate model that lives through every minute, on generated desks in UTC.
+  compared with a separate model that lives through every minute, on generated desks in UTC, with
+  and without holidays and business hours.
 - That runs finish, even on a swamped desk, in a time that grows in step with their months.
 - That nobody works on two tickets at once.
-- That no working hours are left out, and what a local time means when the clocks skip it.
+- That none of a shift's or a customer's hours are left out, and what a local time means when the
+  clocks skip it.
 - The drawn tickets: when they arrive, their averages and spread, and where an escalation falls.
+  Also that a region's holidays leave out just their own tickets, and hold up its customers.
 - Reading the file and the options, and that a seed repeats its report.
 - The figures that the commands print, including those by priority, region and shift. A script works
   most of the report out again from the CSV, and checks a story against its row.
