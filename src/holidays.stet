@@ -55,6 +55,8 @@ pub fn Holidays.skip(self, date: time.Date) -> time.Date? {
   claim (result == date) == not @has(date)
   claim if result is some(next) { not @has(next) }
 
+  if @is_empty() { return date }
+
   day = date.day_number()
   days_off = @days.next_absent(day) - day
   if days_off == 0 { date } else { date.plus_days(days_off) }
