@@ -1,9 +1,8 @@
 # Notes
 
 ## Open questions about the spec
-- Should `one-owner` and `local-owner` cover for an owner who is on holiday? Here they don't, however
-  long it is. If a ticket waits for someone whose holidays never end, the whole run is refused, since
-  it doesn't fit in the calendar.
+- Should a `cover` that lacks some of its shift's skills be refused? Here it's accepted, and by
+  rule 4 a ticket that needs such a skill waits for its owner.
 
 ## Rules that must always hold
 1. Every minute of a ticket's life, nights and holidays included, belongs to exactly one party: the
@@ -17,6 +16,10 @@
 5. The comparison is fair: every policy gets the same tickets, and plays each of them to its end.
 6. The same desk and seed give the same report.
 7. A region's holidays only leave out the tickets that would have opened in the dropped hours.
+8. Under `one-owner` and `local-owner`, a ticket changes owner only if it needed its owner while they
+   were away, and only to someone in their shift's cover. Someone is away for the whole of any time
+   off in which a holiday dropped some of their hours.
+9. Cover changes nothing under the other three policies, and costs a file without it no time.
 
 ## Other rules that a user would notice
 - A party's waiting includes the time that it spends working on the ticket. Days are 24 hours.
@@ -51,4 +54,10 @@
   means the first, and one that's skipped moves forward with the clocks.
 - "Time spent busy" covers only the months of new tickets. Above 95%, the report warns of it.
 - A business promise in weeks or years is refused like one in days, and so is `0d4h`.
-- A holiday that runs to `9999-12-31` never ends.
+- A holiday that runs to `9999-12-31` never ends. If a ticket waits for someone whose holidays never
+  end, and no cover can take it, the whole run is refused, since it doesn't fit in the calendar.
+- A ticket that has gone to the cover stays open to them until someone takes it, even once its owner
+  is back.
+- If the cover is away too, a ticket waits for them or its owner. It doesn't go on to the cover's own
+  cover.
+- Under `local-owner`, the cover needn't be local to the customer.
