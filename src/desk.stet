@@ -51,6 +51,7 @@ pub data Shift {
   people: Count,
   skills: List<Name>,
   schedule: Flat<Schedule>,
+  cover: Text? = none,  // The name of the shift that stands in while this one is away.
 }
 
 // Customers only write during their hours, and `answers_in` counts only those.
@@ -139,6 +140,7 @@ pub fn parse(source: [u8]) -> Desk {
   check_names("priorities", desk.priorities.map(priority => priority.name))
   check_names("topics", desk.topics.map(topic => topic.skill))
   check_skills(desk)
+  for shift in desk.shifts { check_cover(desk, shift) }
   for priority in desk.priorities { check_promises(priority) }
   desk
 }
@@ -151,6 +153,18 @@ fn check_names(list: Str, names: [Name]) {
     if seen.has(name) { fail Invalid { message: "\"{list}\" has \"{name}\" twice" } }
     seen.add(name)
   }
+}
+
+fn check_cover(desk: Desk, shift: Shift) {
+  name = shift.cover else return
+  mistake: Str = match desk.shifts.first_where(other => other.name == name) {
+    none => "no shift has that name"
+    some(cover) if cover.name == shift.name => "a shift can't cover for itself"
+    some(cover) if cover.team != shift.team => "that shift is in the other team"
+    some(_) => return
+  }
+
+  fail Invalid { message: "the \"cover\" of shift \"{shift.name}\" is \"{name}\", but {mistake}" }
 }
 
 fn check_promises(priority: Priority) {

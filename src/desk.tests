@@ -127,3 +127,24 @@ test "a business promise may be any number of hours" {
   expect promising(each("24h", "1000h30m", "4 hours", "120 seconds", "PT48H"), "business")
     == "accepted"
 }
+
+fn covering(shift: Str, cover: Str) -> Text {
+  refusal("\"{shift}\"", "\"{shift}\", \"cover\": \"{cover}\"")
+}
+
+test "a cover is another shift in the same team, whatever its skills" {
+  expect covering("Dublin", "Sydney") == "accepted"
+  expect covering("Pune", "Seattle") == "accepted"
+  expect covering("Dublin", "Dublin")
+    == `the "cover" of shift "Dublin" is "Dublin", but a shift can't cover for itself`
+  expect covering("Dublin", "Pune")
+    == `the "cover" of shift "Dublin" is "Pune", but that shift is in the other team`
+  expect covering("Pune", "Dublin")
+    == `the "cover" of shift "Pune" is "Dublin", but that shift is in the other team`
+}
+
+test "a cover that names no shift is refused with the shift that has it" {
+  name = each("Sidney", "sydney", "Asia", "", " ")
+  expect covering("Dublin", name)
+    == "the \"cover\" of shift \"Dublin\" is \"{name}\", but no shift has that name"
+}

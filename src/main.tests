@@ -381,3 +381,35 @@ test "a range of holidays that ends before it starts exits with 1" with scenario
 
   expect_refused(described, "compare desk.json", "holidays")
 }
+
+// One person who works from 09:00 to 17:00 on weekdays. `more` has any further fields.
+fn weekday_shift(name: Str, team: Str, zone: Str, more: [Str] = []) -> Text {
+  """
+    \{"name": "{name}", "team": "{team}", "people": 1, "skills": ["api"], "zone": "{zone}",
+     "days": "mon-fri", "hours": "09:00-17:00"{more.map(field => ", {field}").join("")}}
+    """
+}
+
+fn dublin(more: [Str] = []) -> Text { weekday_shift("Dublin", "desk", "Europe/Dublin", more) }
+fn boston(more: [Str] = []) -> Text { weekday_shift("Boston", "desk", "America/New_York", more) }
+
+fn uk_desk(shifts: [Text], tickets_per_week: F64 = 4.0, topic: Str = `"replies": 3`) -> Text {
+  """
+    \{"starts": "2027-02-01",
+     "shifts": [{shifts.join(", ")}],
+     "regions": [
+      \{"name": "UK", "tickets_per_week": {tickets_per_week}, "answers_in": "3h",
+       "zone": "Europe/London", "days": "mon-fri", "hours": "09:00-17:00"}],
+     "priorities": [\{"name": "standard", "first_reply": "4h", "next_reply": "24h"}],
+     "topics": [\{"skill": "api", "reply_effort": "45m", {topic}}],
+     "rereading": \{"base": "10m", "per_reply": "2m"}}
+    """
+}
+
+test "a cover that names no shift, itself or the other team exits with 1" with scenarios {
+  (cover, team) = each(("Bostn", "desk"), ("Dublin", "desk"), ("Boston", "engineers"))
+  described =
+    uk_desk([dublin(["\"cover\": \"{cover}\""]), weekday_shift("Boston", team, "America/New_York")])
+
+  expect_refused(described, "compare desk.json", `the "cover" of shift "Dublin"`)
+}
