@@ -188,7 +188,12 @@ pub fn Schedule.workday(self, date: time.Date) -> Span? {
     @workday_has(date, minute) == (result is some(span) and span.start <= minute < span.end)
   }
 
-  if not @days.has(date) or @holidays.skip(date) != date { return none }
+  if @holidays.skip(date) == date { @usual_workday(date) } else { none }
+}
+
+// The same, as if there were no holidays.
+fn Schedule.usual_workday(self, date: time.Date) -> Span? {
+  if not @days.has(date) { return none }
 
   next_date = try date.plus_days(1)
   start = @zone.minute_at(date, @hours.from)
@@ -231,6 +236,30 @@ pub fn Schedule.next_span(self, from: Minute) -> Span {
 }
 
 pub fn Schedule.has(self, minute: Minute) -> Bool { @next_span(minute).start == minute }
+
+// Whether the minute is in time off in which a holiday dropped some hours.
+pub fn Schedule.is_away(self, minute: Minute) -> Bool {
+  @is_nearest_dropped(minute, -1) or @is_nearest_dropped(minute, 1)
+}
+
+// Whether a holiday dropped the nearest minute of the usual hours, looking back (with a `step` of
+// -1) or ahead (with 1) from this one.
+fn Schedule.is_nearest_dropped(self, minute: Minute, step: Int) -> Bool {
+  // As in `next_span`, hours can reach two days from their date.
+  today = @zone.rules.to_local(moment_of(minute)).date
+  var date = today.plus_days(-2 * step) else today
+  loop {
+    if @usual_workday(date) is some(hours) {
+      nearest = minute.clamp(hours.start, hours.end - 1)
+      if (nearest - minute) * step >= 0 {
+        // When the clocks skip, another day's hours may overlap a holiday's.
+        return @holidays.skip(date) != date and not @has(nearest)
+      }
+    }
+
+    date = date.plus_days(step) else return false
+  }
+}
 
 // The working time inside the period, in order.
 pub fn Schedule.spans_in(self, period: Span) -> List<Span> {

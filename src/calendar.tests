@@ -45,18 +45,19 @@ test "hours whose end moves past a second midnight are still worked" {
   expect long.next_span(utc("2027-03-28 01:10")) == between("2027-03-28 01:10", "2027-03-28 01:30")
 }
 
-test "a minute is worked or not, wherever the search for it begins" {
-  // These clocks change at midnight, by half an hour, by two hours, and by a whole day.
-  (name, change) = each(
-    ("America/Nuuk", "2027-03-28 01:00"),
-    ("America/Nuuk", "2027-10-31 01:00"),
-    ("America/Havana", "2027-03-14 05:00"),
-    ("America/Havana", "2027-11-07 05:00"),
-    ("Australia/Lord_Howe", "2027-10-02 15:30"),
-    ("Antarctica/Troll", "2027-10-31 01:00"),
-    ("Pacific/Apia", "2011-12-30 10:00"),
-  )
+// These clocks change at midnight, by half an hour, by two hours, and by a whole day.
+const odd_clock_changes = [
+  ("America/Nuuk", "2027-03-28 01:00"),
+  ("America/Nuuk", "2027-10-31 01:00"),
+  ("America/Havana", "2027-03-14 05:00"),
+  ("America/Havana", "2027-11-07 05:00"),
+  ("Australia/Lord_Howe", "2027-10-02 15:30"),
+  ("Antarctica/Troll", "2027-10-31 01:00"),
+  ("Pacific/Apia", "2011-12-30 10:00"),
+]
 
+test "a minute is worked or not, wherever the search for it begins" {
+  (name, change) = each(odd_clock_changes)
   hours = each("23:30-23:30", "00:00-24:00", "00:30-02:15", "22:00-06:00", "02:30-02:15")
   working = schedule(name, each("thu", "fri", "sat", "sun", "mon-sun"), hours)
   period = Span { start: utc(change) - minutes_per_day, end: utc(change) + minutes_per_day }
@@ -123,4 +124,59 @@ test "a holiday is a date in the schedule's own zone" {
   sydney = schedule("Australia/Sydney", "mon-fri", "09:00-17:00", ["2027-03-17"])
   expect sydney.next_span(utc("2027-03-16 12:00"))
     == between("2027-03-17 22:00", "2027-03-18 06:00")
+}
+
+fn expect_away_just(working: Schedule, away: Span) {
+  for hour in (away.start - 9 * minutes_per_day)..(away.end + 9 * minutes_per_day) by 60 {
+    for minute in [hour - 1, hour] {
+      expect working.is_away(minute) == (away.start <= minute < away.end)
+    }
+  }
+}
+
+test "someone is away from the end of the workday before a holiday to the start of the one after" {
+  (hours, holiday, left, back) = each(
+    ("09:00-17:00", "2027-02-08", "2027-02-05 17:00", "2027-02-09 09:00"),  // A Monday.
+    ("09:00-17:00", "2027-02-10", "2027-02-09 17:00", "2027-02-11 09:00"),
+    ("09:00-17:00", "2027-02-12", "2027-02-11 17:00", "2027-02-15 09:00"),
+    ("09:00-17:00", "2027-02-10..2027-02-22", "2027-02-09 17:00", "2027-02-23 09:00"),
+    ("22:00-06:00", "2027-02-10", "2027-02-10 06:00", "2027-02-11 22:00"),
+    ("00:00-24:00", "2027-02-10", "2027-02-10 00:00", "2027-02-11 00:00"),
+  )
+
+  expect_away_just(schedule("UTC", "mon-fri", hours, [holiday]), between(left, back))
+}
+
+test "a holiday on a day that's never worked makes nobody away" {
+  hours = each("09:00-17:00", "22:00-06:00")
+  working = schedule("UTC", "mon-fri", hours, ["2027-02-06..2027-02-07"])
+  expect_away_just(working, between("2027-02-06 00:00", "2027-02-06 00:00"))
+}
+
+test "someone whose holidays never end stays away" {
+  closed = schedule("UTC", "mon-fri", "09:00-17:00", ["2027-02-08..9999-12-31"])
+  expect closed.is_away(utc(each("2027-02-05 17:00", "5000-01-01 00:00", "9999-12-31 12:00")))
+}
+
+test "time off is time away just if it has usual hours in it, however the clocks change" {
+  (name, change) = each(odd_clock_changes)
+  hours = each("09:00-17:00", "23:30-23:30", "00:00-23:30", "02:30-02:15")
+  days = each("sat", "mon-sun")
+  usual = schedule(name, days, hours)
+  holiday = usual.zone.format("%Y-%m-%d", utc(change) + each(-1..=1) * minutes_per_day)
+  working = schedule(name, days, hours, [holiday])
+
+  var span = working.next_span(utc(change) - 9 * minutes_per_day)
+  while span.start < utc(change) + 3 * minutes_per_day {
+    expect not working.is_away(span.start) and not working.is_away(span.end - 1)
+    next = working.next_span(span.end)
+    if span.end < next.start {
+      is_dropped = usual.minutes_in(Span { start: span.end, end: next.start }) > 0
+      for minute in [span.end, (span.end + next.start) / 2, next.start - 1] {
+        expect working.is_away(minute) == is_dropped
+      }
+    }
+
+    span = next
+  }
 }
