@@ -42,6 +42,20 @@ pub proof fn less_urgent_waits(policy: Policy, owner: Person, now: Minute, a: Mi
   claim if policy.waits_for(owner, now, a) { policy.waits_for(owner, now, b) }
 }
 
+// The other policies have their own ways to let a ticket go, and ignore a shift's cover.
+pub fn Policy.uses_cover(self) -> Bool { self is :one_owner | :local_owner }
+
+// Whether a ticket that needs this owner now goes to their shift's cover.
+pub fn Policy.covers_for(self, desk: Desk, owner: Person, now: Minute) -> Bool {
+  shift = desk.shifts[owner.shift]
+
+  // The calendar is slow, so it's asked last.
+  @uses_cover()
+    and shift.cover is not none
+    and not owner.is_on_shift(now)
+    and shift.schedule.value.is_away(now)
+}
+
 // The desk shifts with this skill that share at least half as much of the region's hours as the
 // best of them does. If none shares any, that's all of them.
 pub fn local_shifts(desk: Desk, region: Region, skill: Str, period: Span) -> List<Int> {

@@ -1,7 +1,7 @@
 // Plays tickets under one policy, jumping from each minute when something happens to the next.
 import ./business_hours { BusinessHours }
 import ./calendar { Minute, Span }
-import ./desk { Desk, Team }
+import ./desk { Desk, Shift, Team }
 import ./policy { Policy, local_shifts }
 import ./staff { Person, PersonId }
 import ./ticket { Ticket }
@@ -21,7 +21,11 @@ fn Worker.next_event(self, now: Minute) -> Minute {
   if @job is some(job) { min(job.done_at, workday.end) } else { workday.end }
 }
 
-type Route = owner(PersonId) | anyone(team: Team, topic: Int) | local(region: Int, topic: Int)
+type Route =
+  | owner(PersonId)
+  | owner_or_cover(owner: PersonId, topic: Int)
+  | anyone(team: Team, topic: Int)
+  | local(region: Int, topic: Int)
 
 // The tickets that the same people may take, by when their replies are due.
 type Queue { takers: List<PersonId>, waiting: Heap<(Minute, TicketId)> = Heap() }
@@ -255,7 +259,8 @@ fn Simulation.reconsider_queue(edit self, owner: PersonId) {
 
   // A backlog is too long to go through every evening, unless some of it might be let go.
   (soonest, _) = queue.waiting.peek() else return
-  if @policy.waits_for(person, @now, soonest - @desk.most_usual_work(person.team)) { return }
+  all_wait = @policy.waits_for(person, @now, soonest - @desk.most_usual_work(person.team))
+  if all_wait and not @policy.covers_for(@desk, person, @now) { return }
 
   waiting = replace(edit queue.waiting, Heap())
   for at, (_, id) in waiting.unordered() {
@@ -323,6 +328,10 @@ fn Simulation.route_for(self, ticket: Ticket, team: Team, due: Minute) -> Route 
   proved require @has_current_workdays()
 
   if ticket.owner() is some(owner) {
+    if @policy.covers_for(@desk, @workers[owner].person, @now) {
+      return :owner_or_cover(owner, ticket.script.topic)
+    }
+
     // A real desk can't know how long this step will take, so the policy only gets the average.
     start_by = due - @desk.topics[ticket.script.topic].usual_work(team)
     if @policy.waits_for(@workers[owner].person, @now, start_by) { return :owner(owner) }
@@ -338,6 +347,10 @@ fn Simulation.route_for(self, ticket: Ticket, team: Team, due: Minute) -> Route 
 fn Simulation.takers(self, route: Route) -> List<PersonId> {
   match route {
     :owner(id) => [id]
+    :owner_or_cover(owner, topic) => {
+      own = @shift_of(owner)
+      @qualified(own.team, topic).filter(id => id == owner or own.cover == @shift_of(id).name)
+    }
     :anyone(team, topic) => @qualified(team, topic)
     :local(region, topic) => {
       shifts = local_shifts(@desk, @desk.regions[region], @desk.topics[topic].skill, @period)
@@ -345,6 +358,8 @@ fn Simulation.takers(self, route: Route) -> List<PersonId> {
     }
   }
 }
+
+fn Simulation.shift_of(self, id: PersonId) -> read Shift { @desk.shifts[@workers[id].person.shift] }
 
 fn Simulation.qualified(self, team: Team, topic: Int) -> List<PersonId> {
   @workers

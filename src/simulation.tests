@@ -152,3 +152,55 @@ test "a run is refused if a ticket waits for someone whose holidays never end" {
 }
 
 expect play(small_desk(), :one_owner, february(), []).is_empty()
+
+// East is away from 08:00 on the 1st until the 3rd, and West covers.
+fn covered_desk() -> Desk {
+  var covered = small_desk()
+  covered.shifts[0].schedule.value.holidays = days_off(["2027-02-02"])
+  covered.shifts[0].cover = "West"
+  covered
+}
+
+test "the cover gets what was waiting or half done when its owner left, in the usual order" {
+  scripts = [
+    script("2027-02-01 07:00", [(:reply, 5), (:answer, 25), (:reply, 5)]),
+    script("2027-02-01 07:10", [(:reply, 60)]),
+  ]
+
+  expect resolved_at(covered_desk(), :one_owner, scripts)
+    == [utc("2027-02-01 08:40"), utc("2027-02-01 08:20")]
+}
+
+test "a ticket waits for its owner if the cover lacks its skill" {
+  var covered = covered_desk()
+  covered.shifts[1].skills.clear()
+  expect resolved_at(covered, :one_owner, [two_replies()]) == [utc("2027-02-03 00:20")]
+}
+
+test "a ticket doesn't go on to the cover's own cover" {
+  var covered = covered_desk()
+  covered.shifts.push(Shift { ..covered.shifts[1], name: "Spare" })
+  covered.shifts[1].schedule.value.holidays = days_off(["2027-02-01..2027-02-02"])
+  covered.shifts[1].cover = "Spare"
+  expect resolved_at(covered, :one_owner, [two_replies()]) == [utc("2027-02-03 00:20")]
+}
+
+test "the cover may still take a ticket once its owner is back, if it came while they were away" {
+  var covered = covered_desk()
+  covered.regions[0].schedule = Flat(schedule("UTC", "mon-sun", "00:00-24:00"))
+
+  // The customer answers a minute before East is back, or just then. East has older work all day.
+  (wait, resolved) = each((40 * 60 + 9, "2027-02-03 08:35"), (40 * 60 + 10, "2027-02-04 00:20"))
+  scripts = [
+    script("2027-02-01 07:30", [(:reply, 20), (:answer, wait), (:reply, 20)]),
+    script("2027-02-02 20:00", [(:reply, 8 * 60)]),
+  ]
+
+  expect resolved_at(covered, :one_owner, scripts)[0] == utc(resolved)
+}
+
+test "cover lets a run finish though an owner's holidays never end" {
+  var covered = covered_desk()
+  covered.shifts[0].schedule.value.holidays = days_off(["2027-02-02..9999-12-31"])
+  expect resolved_at(covered, :one_owner, [two_replies()]) == [utc("2027-02-01 09:25")]
+}
