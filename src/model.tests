@@ -29,7 +29,22 @@ fn Hours.has(self, minute: Int) -> Bool {
     and not @holidays.any(((first, last)) => first <= started_on <= last)
 }
 
-type Agent { team: Team, topics: List<Int>, hours: Hours }
+// Goes through the whole of this time off, to see if they'd have worked in it but for a holiday.
+fn Hours.is_away(self, minute: Int) -> Bool {
+  usual = Hours { ..self, holidays: [] }
+  for step in [-60, 60] {
+    var other = minute
+    while not @has(other) {
+      if usual.has(other) { return true }
+      other += step
+    }
+  }
+
+  false
+}
+
+// The agents of one shift are alike, and are listed together.
+type Agent { team: Team, topics: List<Int>, hours: Hours, shift: Int = 0, cover: Int? = none }
 
 type World {
   agents: List<Agent>,
@@ -104,7 +119,7 @@ fn World.releases(self, policy: Policy, case: Case, now: Int) -> Bool {
   owner = case.owner() else return false
   hours = @agents[owner].hours
   match policy {
-    :one_owner | :local_owner => false
+    :one_owner | :local_owner => @agents[owner].cover is not none and hours.is_away(now)
     :shared_queue => true
     :follow_the_sun => not hours.has(now)
     :rescue => {
@@ -135,7 +150,11 @@ fn World.may_take(self, policy: Policy, id: Int, case: Case, now: Int) -> Bool {
   is_able =
     agent.hours.has(now) and case.team() == agent.team and agent.topics.has(case.script.topic)
   if not is_able { return false }
-  if case.owner() is some(owner) { return owner == id or case.is_released }
+  if case.owner() is some(owner) {
+    is_allowed = policy is not (:one_owner | :local_owner) or @agents[owner].cover == agent.shift
+    return owner == id or case.is_released and is_allowed
+  }
+
   policy != :local_owner or agent.team == :engineers or @is_local(agent, case.script)
 }
 
@@ -242,6 +261,7 @@ fn draw_world(edit rng: Rng) -> World {
   }
 
   rng.shuffle(edit agents)
+  for id, edit agent in agents { agent.shift = id }
   World {
     agents,
     regions: [draw_hours(edit rng), draw_hours(edit rng)],
@@ -284,12 +304,13 @@ fn length(minutes: Int) -> Length { Length { minutes } }
 fn World.desk(self) -> Desk {
   Desk {
     ..small_desk(),
-    shifts: @agents.map(agent => Shift {
-      name: "shift",
-      team: agent.team,
-      people: 1,
-      skills: agent.topics.map(topic => skills[topic]),
-      schedule: agent.hours.schedule(),
+    shifts: @agents.chunks_by(agent => agent.shift).map(alike => Shift {
+      name: "shift {alike[0].shift}",
+      team: alike[0].team,
+      people: alike.size,
+      skills: alike[0].topics.map(topic => skills[topic]),
+      schedule: alike[0].hours.schedule(),
+      cover: alike[0].cover.map(shift => "shift {shift}"),
     }),
     regions: List.filled_by(@regions.size, at => Region {
       ..small_desk().regions[0],
@@ -329,10 +350,14 @@ fn outcome_of(played: Ticket) -> Outcome {
   }
 }
 
-fn World.expect_agreement(self, policy: Policy, scripts: [Script]) {
+// What the program makes of it.
+fn World.simulated(self, policy: Policy, scripts: [Script]) -> List<Outcome> {
   week = between("2027-02-01 00:00", "2027-02-08 00:00")
-  played = simulation.play(@desk(), policy, week, scripts)
-  expect played.map(outcome_of) == @play(policy, scripts)
+  simulation.play(@desk(), policy, week, scripts).map(outcome_of)
+}
+
+fn World.expect_agreement(self, policy: Policy, scripts: [Script]) {
+  expect @simulated(policy, scripts) == @play(policy, scripts)
 }
 
 fn expect_agreement(seed: Int, policy: Policy) {
@@ -414,4 +439,48 @@ test "the model agrees on holidays and business hours" (seed: Int, policy: Polic
 test "the model agrees on a fixed set of desks with holidays and business hours" {
   set_time_limit(120s)
   expect_agreement_in_business_hours(each(0..60), each(Policy.all))
+}
+
+// Most shifts have a holiday while the tickets are open, and a cover. Some have two people.
+fn draw_covered_world(edit rng: Rng) -> World {
+  var world = draw_world(edit rng)
+  shifts = replace(edit world.agents, [])
+  for shift in shifts {
+    var agent = copy shift
+    first = rng.between(4, 8)
+    agent.hours.holidays = [(first, first + rng.below(2))] + draw_holidays(edit rng)
+    others = shifts.filter(other => other.team == shift.team and other.shift != shift.shift)
+    if rng.chance(0.8) { agent.cover = rng.choice(others)?.shift }
+    world.agents.grow_by(rng.between(1, 2), agent)
+  }
+
+  for edit is_business in world.is_business { is_business = rng.chance(0.3) }
+  world
+}
+
+fn draw_covered_play(seed: Int) -> (World, List<Script>) {
+  var rng = random.new(seed)
+  world = draw_covered_world(edit rng)
+  grain = [1, 30][rng.below(2)]
+  (world, List.filled_by(rng.between(1, 20), _ => draw_script(edit rng, grain)))
+}
+
+test "the model agrees on cover" (seed: Int, policy: Policy) {
+  (world, scripts) = draw_covered_play(seed)
+  world.expect_agreement(policy, scripts)
+}
+
+test "the model agrees on a fixed set of desks with cover" {
+  set_time_limit(120s)
+  (world, scripts) = draw_covered_play(each(0..100))
+  world.expect_agreement(each(:one_owner, :local_owner), scripts)
+}
+
+test "cover changes nothing under the other three policies" {
+  set_time_limit(120s)
+  (world, scripts) = draw_covered_play(each(0..60))
+  policy: Policy = each(:rescue, :follow_the_sun, :shared_queue)
+  var uncovered = copy world
+  for edit agent in uncovered.agents { agent.cover = none }
+  expect world.simulated(policy, scripts) == uncovered.simulated(policy, scripts)
 }
