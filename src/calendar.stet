@@ -239,6 +239,13 @@ pub fn Schedule.has(self, minute: Minute) -> Bool { @next_span(minute).start == 
 
 // Whether the minute is in time off in which a holiday dropped some hours.
 pub fn Schedule.is_away(self, minute: Minute) -> Bool {
+  // Nobody is away unless a holiday falls on a day of the week that they work.
+  claim if succeeds and result {
+    any date: time.Date {
+      @holidays.has(date) and @days.worked.any(day => Int(day) + 1 == date.weekday())
+    }
+  }
+
   @is_nearest_dropped(minute, -1) or @is_nearest_dropped(minute, 1)
 }
 

@@ -3,7 +3,7 @@ import ./business_hours { BusinessHours }
 import ./calendar { Minute, Span }
 import ./desk { Desk, Shift, Team }
 import ./policy { Policy, local_shifts }
-import ./staff { Person, PersonId }
+import ./staff { Person, PersonId, is_cover }
 import ./ticket { Ticket }
 import ./workload { Script }
 
@@ -27,6 +27,33 @@ type Route =
   | anyone(team: Team, topic: Int)
   | local(region: Int, topic: Int)
 
+// Whether a ticket may wait here under one-owner and local-owner.
+spec fn Route.may_hold(self, ticket: Ticket, now: Minute) -> Bool {
+  not ticket.is_resolved() and match self {
+    :owner(owner) => ticket.owner() == owner
+    :owner_or_cover(owner, _) => ticket.owner() == owner and ticket.has_missed(owner, now)
+    :anyone(_, _) | :local(_, _) => ticket.owner() is none
+  }
+}
+
+spec fn Route.may_lead_to(self, desk: Desk, taker: PersonId) -> Bool {
+  match self {
+    :owner(owner) => taker == owner
+    :owner_or_cover(owner, _) => taker == owner or is_cover(desk, taker, owner)
+    :anyone(_, _) | :local(_, _) => true
+  }
+}
+
+// Under one-owner and local-owner, a ticket changes owner only if it needed its owner while they
+// were away, and only to someone in their shift's cover.
+spec fn respects_owner(policy: Policy, ticket: Ticket, taker: PersonId, now: Minute) -> Bool {
+  if policy is not (:one_owner | :local_owner) { return true }
+  if ticket.is_resolved() { return false }
+
+  owner = ticket.owner() else return true
+  taker == owner or ticket.has_missed(owner, now) and is_cover(ticket.desk, taker, owner)
+}
+
 // The tickets that the same people may take, by when their replies are due.
 type Queue { takers: List<PersonId>, waiting: Heap<(Minute, TicketId)> = Heap() }
 
@@ -41,6 +68,16 @@ spec fn Simulation.places_of(self, id: TicketId) -> Int {
   @workers.count(worker => worker.job?.ticket == id)
     + @queues.values().sum(queue => times_in(queue.waiting, id))
     + times_in(@incoming, id)
+}
+
+// So a change to such a ticket can't leave it in the wrong queue.
+proof fn unplaced_is_unqueued(simulation: Simulation, id: TicketId) {
+  require simulation.places_of(id) == 0
+  claim every _, queue in simulation.queues {
+    every entry in queue.waiting.items() { entry.1 != id }
+  }
+
+  prove every _, queue in simulation.queues { times_in(queue.waiting, id) == 0 }
 }
 
 spec fn Simulation.is_lost(self, id: TicketId) -> Bool {
@@ -102,6 +139,27 @@ type Simulation {
         if @is_lost(id) { (old self).is_lost(id) }
       }
     }
+  }
+  // Every handover respects the owner, since each queue has the right takers and tickets.
+  claim every route, queue in @queues {
+    every taker in queue.takers { route.may_lead_to(@desk, taker) }
+  }
+  claim if @policy.uses_cover() {
+    every route, queue in @queues {
+      every entry in queue.waiting.items() {
+        @tickets.get(entry.1) is some(ticket) and route.may_hold(ticket, @now)
+      }
+    }
+  }
+  claim every method { @policy == old @policy }
+  claim every method {
+    before Ticket.hand_to(ticket, person, now) {
+      respects_owner(old @policy, ticket, person.id, now)
+    }
+  }
+  // The other three policies never send a ticket to the cover.
+  claim if @policy is :rescue | :follow_the_sun | :shared_queue {
+    every route, _ in @queues { route is not :owner_or_cover(_, _) }
   }
   // No policy can change the desk, or add, drop or rewrite a ticket.
   claim every method {
@@ -182,7 +240,9 @@ fn Simulation.run(edit self) {
   while @unresolved > 0 {
     invariant @has_no_overtime()
 
-    @now = @next_event()
+    next = @next_event()
+    if next < @now { panic("time never runs backward") }
+    @now = next
 
     // Everyone's hours come first, since where a ticket goes next depends on its owner's.
     gone_home = @end_workdays()
@@ -244,6 +304,7 @@ fn Simulation.record_work(edit self, job: Job) {
   claim if succeeds { not @is_lost(job.ticket) }
 
   prove every worker in @workers { worker.job?.ticket != job.ticket }
+  proof unplaced_is_unqueued(self, job.ticket)
   region = @tickets[job.ticket].script.region
   @tickets[job.ticket].work(Span { start: job.since, end: @now }, edit @business_hours[region])
   if @tickets[job.ticket].is_resolved() { @unresolved -= 1 }
@@ -283,15 +344,23 @@ fn Simulation.hear_from_customers(edit self) {
 
   while @incoming.peek() is some((at, id)) and at == @now {
     @incoming.pop(is_earlier)
-
-    // A new ticket is the desk's from the start.
-    if @tickets[id].team() is none {
-      region = @tickets[id].script.region
-      @tickets[id].hear_from_customer(@now, edit @business_hours[region])
-    }
-
-    @pass_on(id)
+    @receive(id)
   }
+}
+
+fn Simulation.receive(edit self, id: TicketId) {
+  proved require @has_current_workdays()
+  proved require @places_of(id) == 0
+  claim if succeeds { not @is_lost(id) }
+
+  // A new ticket is the desk's from the start.
+  if @tickets[id].team() is none {
+    proof unplaced_is_unqueued(self, id)
+    region = @tickets[id].script.region
+    @tickets[id].hear_from_customer(@now, edit @business_hours[region])
+  }
+
+  @pass_on(id)
 }
 
 // Leaves a ticket where whoever has to make its next move will find it.
@@ -326,6 +395,9 @@ fn Simulation.pass_on(edit self, id: TicketId) {
 
 fn Simulation.route_for(self, ticket: Ticket, team: Team, due: Minute) -> Route {
   proved require @has_current_workdays()
+  proved require identical(ticket.desk, @desk)
+  require ticket.waiting_since() <= @now
+  claim if succeeds and @policy.uses_cover() { result.may_hold(ticket, @now) }
 
   if ticket.owner() is some(owner) {
     if @policy.covers_for(@desk, @workers[owner].person, @now) {
@@ -345,6 +417,10 @@ fn Simulation.route_for(self, ticket: Ticket, team: Team, due: Minute) -> Route 
 }
 
 fn Simulation.takers(self, route: Route) -> List<PersonId> {
+  claim if succeeds {
+    every taker in result { route.may_lead_to(@desk, taker) }
+  }
+
   match route {
     :owner(id) => [id]
     :owner_or_cover(owner, topic) => {
@@ -401,9 +477,11 @@ fn Simulation.assign(edit self, id: TicketId, taker: PersonId) {
     and @workers.get(taker) is some(free)
     and free.job is none
     and waiting.can_go_to(free.person, @now)
+    and respects_owner(@policy, waiting, taker, @now)
   claim not @is_lost(id)
 
   prove every other in @workers { other.job?.ticket != id }
+  proof unplaced_is_unqueued(self, id)
   edit ticket = @tickets[id]
   edit worker = @workers[taker]
   ticket.hand_to(worker.person, @now)

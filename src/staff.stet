@@ -31,6 +31,22 @@ pub spec fn may_work(desk: Desk, id: PersonId, team: Team, skill: Name, minute: 
   shift.team == team and shift.skills.has(skill) and shift.schedule.value.is_working(minute)
 }
 
+// Whether the desk's file has this person away at the minute.
+pub spec fn is_away(desk: Desk, id: PersonId, minute: Minute) -> Bool {
+  index = shift_of(desk.shifts, id) else return false
+  shift = desk.shifts.get(index) else return false
+  shift.schedule.value.is_away(minute) returns true
+}
+
+// Whether the desk's file names this person's shift as the cover of the owner's.
+pub spec fn is_cover(desk: Desk, id: PersonId, owner: PersonId) -> Bool {
+  index = shift_of(desk.shifts, id) else return false
+  own_index = shift_of(desk.shifts, owner) else return false
+  shift = desk.shifts.get(index) else return false
+  own = desk.shifts.get(own_index) else return false
+  own.cover == shift.name
+}
+
 // They have the team, the skills and the hours of their own shift.
 pub spec fn Person.is_staff_of(self, desk: Desk) -> Bool {
   shift = desk.shifts.get(@shift) else return false

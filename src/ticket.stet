@@ -3,7 +3,7 @@ import ./business_hours { BusinessHours }
 import ./calendar { Minute, Span }
 import ./desk { Desk, Name, Rereading, Team }
 import ./ledger { Ledger }
-import ./staff { Person, PersonId, may_work }
+import ./staff { Person, PersonId, is_away, may_work }
 import ./workload { Script, Step }
 
 // An unbroken spell of one person's work, of which the first `rereading` minutes were catching up.
@@ -113,6 +113,20 @@ pub fn Ticket.owner(self) -> PersonId? {
     :desk => @desk_owner
     :engineers => @engineer
   }
+}
+
+// When it was last moved or worked on.
+pub fn Ticket.waiting_since(self) -> Minute {
+  if @sittings.last() is some(last) {
+    max(last.span.end, @ledger.last_move)
+  } else {
+    @ledger.last_move
+  }
+}
+
+// Its owner has been away at some time in its present wait for them.
+pub spec fn Ticket.has_missed(self, owner: PersonId, now: Minute) -> Bool {
+  any minute in @waiting_since()..=now { is_away(@desk, owner, minute) }
 }
 
 pub fn Ticket.can_go_to(self, person: Person, now: Minute) -> Bool {
