@@ -70,14 +70,12 @@ spec fn Simulation.places_of(self, id: TicketId) -> Int {
     + times_in(@incoming, id)
 }
 
-// So a change to such a ticket can't leave it in the wrong queue.
+// A ticket that has no place is in no queue, so changing it can't leave it in the wrong one.
 proof fn unplaced_is_unqueued(simulation: Simulation, id: TicketId) {
   require simulation.places_of(id) == 0
   claim every _, queue in simulation.queues {
     every entry in queue.waiting.items() { entry.1 != id }
   }
-
-  prove every _, queue in simulation.queues { times_in(queue.waiting, id) == 0 }
 }
 
 spec fn Simulation.is_lost(self, id: TicketId) -> Bool {
