@@ -4,6 +4,7 @@ import json
 import os
 import resource
 import subprocess
+from datetime import date, timedelta
 from pathlib import Path
 
 EXAMPLE = Path(__file__).parent.parent / "examples" / "three-sites.json"
@@ -37,3 +38,12 @@ for priorities in (desk["priorities"], patient, business):
     Path("desk.json").write_text(json.dumps({**desk, "priorities": priorities}))
     for policy in ("one-owner", "local-owner", "rescue", "follow-the-sun", "shared-queue"):
         expect_steady(policy)
+
+# Dublin is away every Wednesday, and its cover can't take the database tickets.
+sydney, dublin = desk["shifts"][:2]
+assert "database" in dublin["skills"] and "database" not in sydney["skills"]
+dublin["cover"] = sydney["name"]
+dublin["holidays"] = [str(date(2027, 2, 3) + timedelta(weeks=week)) for week in range(2000)]
+Path("desk.json").write_text(json.dumps(desk))
+for policy in ("one-owner", "local-owner"):
+    expect_steady(policy)
