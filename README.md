@@ -41,8 +41,8 @@ that can't be read, 3 if the results couldn't be written, and 141 if a pipe's re
 
 | Policy | Who works on a ticket |
 |-|-|
-| `one-owner` | Whoever first takes it keeps it, even when it's reopened. |
-| `local-owner` | The same, but the desk's owner comes from a shift that shares the customer's hours. |
+| `one-owner` | Whoever first takes it keeps it, even when it's reopened, unless it goes to their [holiday cover](#holiday-cover). |
+| `local-owner` | The same, but the desk's first owner comes from a shift that shares the customer's hours. |
 | `rescue` | Its owner, unless they're off shift and won't be back in time for the promised reply. |
 | `follow-the-sun` | Its owner while they're on shift. Otherwise it's handed on, even half done. |
 | `shared-queue` | Its owner if they're free, and otherwise anyone who is. |
@@ -59,7 +59,7 @@ Start from [examples/three-sites.json](examples/three-sites.json). A field in br
 | Field | What it holds |
 |-|-|
 | `starts` | The first day, which decides when daylight saving time falls. |
-| `shifts` | Each has a `name`, a `team` (`desk` or `engineers`), a number of `people`, their `skills` and a schedule. |
+| `shifts` | Each has a `name`, a `team` (`desk` or `engineers`), a number of `people`, their `skills`, a schedule and [`cover`]. |
 | `regions` | Each has a `name`, `tickets_per_week`, a schedule, [`business_hours`], and `answers_in`: the average working time that a customer takes to answer. |
 | `priorities` | Each has a `name`, a [`share`] of the tickets, a [`clock`] (`always` or `business`), and the promises `first_reply`, `next_reply` and [`resolution`]. |
 | `topics` | Each has the `skill` that it needs, a [`share`], the average `replies` and `reply_effort`, a [`reopen_percent`], and an [`escalation`] with its `percent` and the engineers' average `effort`. |
@@ -113,10 +113,36 @@ inherits nothing from the region, and affects only promises.
 - A story gives the promise clock, lateness and the promise to resolve in business time, such as
   `39h 26m`. Days to resolution and each party's waiting stay in real time.
 
+## Holiday cover
+
+A shift may name another in its team as its **`cover`**. Engineers may have cover too, and two shifts
+may cover each other. A `cover` that names no shift, the shift itself or one in the other team is
+refused. To try it, give Dublin cover for Christmas on the second desk:
+
+    {"name": "Dublin", "team": "desk", "people": 3, "skills": ["billing", "api"],
+     "zone": "Europe/Dublin", "days": "mon-fri", "hours": "08:00-16:30",
+     "holidays": ["2027-12-24..2028-01-03"], "cover": "Boston"}
+
+Someone is **away** for the whole of any time off in which a holiday dropped some of their hours, from
+the end of the workday before to the start of the one after. So a Monday holiday makes a weekday
+worker away from Friday evening. Ordinary nights and weekends don't count, nor does a holiday on a
+day that they never work.
+
+Under `one-owner` and `local-owner`, a ticket that needs work from an owner who is away goes to their
+shift's cover, whether it was waiting or half done when they left, or comes in later. The other three
+policies ignore cover.
+- It waits until someone there with its skill takes it, or its owner is back and does.
+- Whoever takes it keeps it, even after the holiday, and from then on their own shift's cover applies.
+- A ticket that needs nothing from its owner while they're away stays theirs.
+- Cover doesn't apply to a ticket with no owner yet. Under `local-owner`, that still waits for a local
+  shift, even one that's away.
+- Without `cover`, a ticket waits for its owner, however long.
+
 ## What's proved, and what's tested
 
 The proofs are about the tickets as they're played, for every desk, seed and policy. They stop short
-of the printed text, and they don't show that a run finishes or never panics.
+of the printed text, and they don't show that a run finishes or never panics. They assume that the
+calendar can tell, for any minute of a run, whether someone is away.
 
 Proved:
 - **Whose minute it is.** Each minute from a ticket's opening to its latest move is charged to exactly
@@ -133,6 +159,10 @@ Proved:
 - **Who gets a ticket.** It's only handed to someone whose shift has its topic's skill, is in the team
   that it's waiting for, and is at work at that minute of the simulation. The same goes for every
   minute that anyone works on it.
+- **When an owner loses a ticket.** Under `one-owner` and `local-owner`, that's only if they were away
+  at some time in its present wait for them, and only to someone in their shift's cover. The other
+  policies never send a ticket to the cover. Nobody is away unless a holiday falls on a day of the
+  week that they work, but just which minutes they're away is only tested.
 - **When a shift is at work.** That's only between its local start and end, beginning on one of its
   days that isn't in its holidays. A local time means the first instant when the zone's clocks show
   it, in the years 1 to 9998. The zones' rules are taken on trust from the time zone library.
@@ -146,13 +176,16 @@ The compiler also checks that the program never reads the clock or the system's 
 
 Checked at run time, where a failure would stop the program:
 - A conversation ends with a reply, and no move is dated before the one that it follows.
+- Time never runs backward, and no ticket is queued before its wait began.
 - Nobody works on a step for longer than it needs.
 - Holidays and business hours are in order when they're indexed.
 
 Only tested:
 - Which person each policy picks, when each move is made, and what rereading costs. These are
   compared with a separate model that lives through every minute, on generated desks in UTC, with
-  and without holidays and business hours.
+  and without holidays, business hours and cover.
+- That every ticket that needs an owner who is away does go to their cover, and that cover leaves the
+  other three policies' results as they were.
 - That runs finish, even on a swamped desk, in a time that grows in step with their months.
 - That nobody works on two tickets at once.
 - That none of a shift's or a customer's hours are left out, and what a local time means when the
