@@ -141,36 +141,36 @@ policies ignore cover.
 ## What's proved, and what's tested
 
 The proofs are about the tickets as they're played, for every desk, seed and policy. They stop short
-of the printed text, and they don't show that a run finishes or never panics. They assume that the
-calendar can tell, for any minute of a run, whether someone is away.
+of the printed text, and they don't show that a run finishes or never panics. They also assume that
+the lookups that they rely on, such as whether someone is away, always give an answer.
 
 Proved:
 - **Whose minute it is.** Each minute from a ticket's opening to its latest move is charged to exactly
   one party: the one whose move the ticket was waiting for. Over many tickets, each party's minutes go
   to its own total, and the three totals add up to those tickets' lives.
-- **The promise clock.** An `always` clock counts all of those minutes but the customer's. Of those,
-  a `business` clock counts every one that's in the business hours of the ticket's own region, less
-  their holidays, and no other. A reply or a resolution counts as late exactly when the clock ran
-  longer for it than the ticket's own priority promises. A handover leaves the clock as it was, and
-  no work on a ticket turns it back. Adding a run to a policy's totals adds exactly its tickets'
-  late replies and late resolutions.
-- **When a reply is due.** That's the last minute at which it would be on time. For a reply that was
-  already late at the ticket's latest move, it's only proved to be before that move.
+- **The promise clock.** An `always` clock counts every minute that the desk or the engineers have the
+  ticket, and none of the customer's. A `business` clock counts just those of them that are in its
+  region's business hours, less holidays. A handover leaves the clock as it was, and no work on a
+  ticket turns it back.
+- **What's late.** A reply or a resolution is late exactly when the clock ran longer for it than the
+  ticket's priority promises. No miss is lost or made up when a run is added to a policy's totals.
+- **When a reply is due.** That's the last minute at which it would be on time. If it was already
+  overdue at the ticket's latest move, the proof only shows that it was due before that move.
 - **Who gets a ticket.** It's only handed to someone whose shift has its topic's skill, is in the team
   that it's waiting for, and is at work at that minute of the simulation. The same goes for every
   minute that anyone works on it.
-- **When an owner loses a ticket.** Under `one-owner` and `local-owner`, that's only if they were away
-  at some time in its present wait for them, and only to someone in their shift's cover. The other
-  policies never send a ticket to the cover. Nobody is away unless a holiday falls on a day of the
-  week that they work, but just which minutes they're away is only tested.
-- **When a shift is at work.** That's only between its local start and end, beginning on one of its
-  days that isn't in its holidays. A local time means the first instant when the zone's clocks show
-  it, in the years 1 to 9998. The zones' rules are taken on trust from the time zone library.
-- **Where a ticket is.** It's never with two people, or both worked on and waiting, and an unresolved
-  one never drops out of the queues.
+- **When an owner loses a ticket.** Under `one-owner` and `local-owner`, that's only to someone in their
+  shift's cover, and only if the owner was away at some time since it was last moved or worked on.
+  Someone who has no holiday on any of their working days is never away. For anyone else, when they're
+  away is only tested: the proof wouldn't notice if ordinary nights and weekends counted too.
+- **When a shift is at work.** That's only in its local hours, and only if they start on one of its
+  days that isn't a holiday. A local time that happens twice means the first (in the years 1 to 9998).
+  The zones' rules are taken on trust from the time zone library.
+- **Where a ticket is.** It's never worked on by two people at once, or both worked on and waiting, and
+  an unresolved one is never lost.
 - **A fair comparison.** A run that finishes has just the tickets that were drawn for its seed and
-  number, whatever the policy, and each has made all of its moves. Each policy's summary has the same
-  runs, and the life of every ticket in them.
+  number, whatever the policy, and each has made all of its moves. Every policy is judged on the same
+  runs, and on every ticket in them. That each move takes the effort drawn for it is only tested.
 
 The compiler also checks that the program never reads the clock or the system's random numbers.
 
@@ -178,14 +178,15 @@ Checked at run time, where a failure would stop the program:
 - A conversation ends with a reply, and no move is dated before the one that it follows.
 - Time never runs backward, and no ticket is queued before its wait began.
 - Nobody works on a step for longer than it needs.
-- Holidays and business hours are in order when they're indexed.
+- The program's own sorted lists of holidays and business hours are in order.
 
 Only tested:
-- Which person each policy picks, when each move is made, and what rereading costs. These are
-  compared with a separate model that lives through every minute, on generated desks in UTC, with
-  and without holidays, business hours and cover.
-- That every ticket that needs an owner who is away does go to their cover, and that cover leaves the
-  other three policies' results as they were.
+- Which ticket is taken first, which person each policy picks, when each move is made, and what
+  rereading costs. These are compared with a separate model that lives through every minute, on
+  generated desks in UTC, with and without holidays, business hours and cover.
+- That every ticket that needs an owner who is away does go to their cover.
+- That cover changes nothing under the other three policies. It's only proved that they never put a
+  ticket in the cover's queue. They may still hand it to the same people, by their own rules.
 - That runs finish, even on a swamped desk, in a time that grows in step with their months.
 - That nobody works on two tickets at once.
 - That none of a shift's or a customer's hours are left out, and what a local time means when the
