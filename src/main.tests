@@ -1,6 +1,6 @@
 // These tests run the real main on a simulated machine.
 import server/scenarios { CommandResult, run_command, start_command }
-import ./fixtures { small_desk, small_json }
+import ./fixtures { example_json, small_desk, small_json }
 
 fn with_tool(scene: fn()) {
   scenarios.run(main, autostart: false, files: [("desk.json", small_json)], scene)
@@ -606,4 +606,13 @@ test "a cover's handovers and rereading are listed as usual" with scenarios {
     """
 
   expect_output(described, "tickets desk.json --months 1 --seed 96", listed)
+}
+
+test "working time in days exits with 1" with scenarios {
+  (from, to, command, field) = each(
+    (`"answers_in": "90m"`, `"answers_in": "1d"`, "compare", "answers_in"),
+    (`"reopens_after": "16h"`, `"reopens_after": "0d16h"`, "tickets", "reopens_after"),
+  )
+
+  expect_refused(example_json.replace(from, to), "{command} desk.json", field)
 }
