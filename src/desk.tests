@@ -148,3 +148,36 @@ test "a cover that names no shift is refused with the shift that has it" {
   expect covering("Dublin", name)
     == "the \"cover\" of shift \"Dublin\" is \"{name}\", but no shift has that name"
 }
+
+// Every field of the example that holds a length, whatever its name, with its value.
+fn lengths_in_example() -> List<(Text, Text)> {
+  pieces = example_json.split('"').list()
+  var found = List<(Text, Text)>()
+  for at in 2..pieces.size {
+    if pieces[at - 1] == ": " and Length.read(pieces[at]) is not none {
+      found.push((pieces[at - 2], pieces[at]))
+    }
+  }
+
+  found
+}
+
+test "only a promise in real time may be in days, weeks or years" {
+  (field, usual) = each(lengths_in_example())
+  (length, is_in_days) = each(
+    ("1d", true),
+    ("0d16h", true),
+    ("1 week", true),
+    ("1y", true),
+    ("P1DT4H", true),
+    ("24h", false),
+    ("PT48H", false),
+  )
+
+  answer = refusal("\"{field}\": \"{usual}\"", "\"{field}\": \"{length}\"")
+  if is_in_days and field is not ("first_reply" | "next_reply" | "resolution") {
+    expect answer.contains("{field}\": must be in hours and minutes")
+  } else {
+    expect answer == "accepted"
+  }
+}
