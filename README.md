@@ -71,6 +71,10 @@ A schedule is a `zone` (`Europe/Dublin`), `days` (`mon-fri`, `sun-thu` or `sat,s
 `1h30m` or `2d`, where a day is 24 hours. Shares are whole-number weights, and 1 by default. Name a
 zone by its city: `EST`, `MST` and `GMT` are accepted, but have no daylight saving time.
 
+Write working time in hours and minutes: `answers_in`, `reopens_after`, both efforts and both
+rereading times. Days (even `0d16h`), weeks and years are refused there, since a day could mean 8
+hours or 24. `24h` is accepted, and is about three working days.
+
 Promises are measured on the promise clock. By default it runs day and night while the desk or the
 engineers have the ticket, and stops while the customer has it. [NOTES.md](NOTES.md) has the finer
 rules.

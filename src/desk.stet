@@ -32,6 +32,12 @@ fn has_days(length: Str) -> Bool {
 }
 
 pub type PositiveLength = Length where it.minutes > 0, "must be at least a minute"
+
+// A length that only passes during someone's working hours.
+pub type WorkingTime = Length
+  where not it.is_in_days, "must be in hours and minutes, since a day could mean 8 hours or 24"
+
+pub type Effort = WorkingTime where it.minutes > 0, "must be at least a minute"
 pub type Count = Int where it >= 1, "must be at least 1"
 pub type Percent = F64 where 0.0 <= it <= 100.0, "must be from 0 to 100"
 pub type Positive = F64 where it > 0.0, "must be above 0"
@@ -58,7 +64,7 @@ pub data Shift {
 pub data Region {
   name: Name,
   tickets_per_week: Positive,
-  answers_in: PositiveLength,
+  answers_in: Effort,
   schedule: Flat<Schedule>,
   business_hours: Schedule? = none,
 }
@@ -91,12 +97,12 @@ pub data Topic {
   skill: Name,
   share: Count = 1,
   replies: Replies,
-  reply_effort: PositiveLength,
+  reply_effort: Effort,
   escalation: Escalation? = none,
   reopen_percent: Percent = 0.0,
 } where reopen_percent < 100.0, "reopen_percent must be below 100, or no ticket would ever end"
 
-pub data Escalation { percent: Percent, effort: PositiveLength }
+pub data Escalation { percent: Percent, effort: Effort }
 
 // The average work that's left before the customer hears back, once this team has the ticket.
 pub fn Topic.usual_work(self, team: Team) -> Int {
@@ -108,7 +114,7 @@ pub fn Topic.usual_work(self, team: Team) -> Int {
 }
 
 // What it takes to catch up on a case that someone else has worked on.
-pub data Rereading { base: Length, per_reply: Length }
+pub data Rereading { base: WorkingTime, per_reply: WorkingTime }
 
 pub data Desk {
   starts: time.Date,
@@ -116,7 +122,7 @@ pub data Desk {
   regions: List<Region>,
   priorities: List<Priority>,
   topics: List<Topic>,
-  reopens_after: PositiveLength = Length { minutes: 16 * 60 },
+  reopens_after: Effort = Length { minutes: 16 * 60 },
   rereading: Rereading,
 }
 
