@@ -8,6 +8,7 @@ import ./ledger { Move }
 import ./workload { Script, Step }
 
 pub const example_json: Str = embed "../examples/three-sites.json"
+pub const business_json: Str = embed "../examples/business-hours.json"
 
 pub fn example_desk() -> Desk { desk.parse(example_json) }
 

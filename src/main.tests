@@ -1,6 +1,6 @@
 // These tests run the real main on a simulated machine.
 import server/scenarios { CommandResult, run_command, start_command }
-import ./fixtures { example_json, small_desk, small_json }
+import ./fixtures { business_json, example_json, small_desk, small_json }
 
 fn with_tool(scene: fn()) {
   scenarios.run(main, autostart: false, files: [("desk.json", small_json)], scene)
@@ -615,4 +615,9 @@ test "working time in days exits with 1" with scenarios {
   )
 
   expect_refused(example_json.replace(from, to), "{command} desk.json", field)
+}
+
+test "a business promise of a reply in over 9999h exits with 1" with scenarios {
+  described = business_json.replace(`"next_reply": "8h"`, `"next_reply": "9999h1m"`)
+  expect_refused(described, "compare desk.json", each("standard", "9999h"))
 }
