@@ -173,14 +173,27 @@ fn check_cover(desk: Desk, shift: Shift) {
   fail Invalid { message: "the \"cover\" of shift \"{shift.name}\" is \"{name}\", but {mistake}" }
 }
 
+// Finding when a business reply is due takes a step for each workday of its promise.
+const max_business_reply_hours = 9999
+
 fn check_promises(priority: Priority) {
+  if priority.clock != :business { return }
+
   is_in_days = priority.first_reply.is_in_days
     or priority.next_reply.is_in_days
     or priority.resolution?.is_in_days == true
-  if priority.clock == :business and is_in_days {
+  if is_in_days {
     fail Invalid {
       message: "write the business promises of priority \"{priority.name}\" in hours and minutes, "
         + "since a day could mean 8 hours or 24",
+    }
+  }
+
+  if max(priority.first_reply.minutes, priority.next_reply.minutes)
+      > 60 * max_business_reply_hours {
+    fail Invalid {
+      message: "the business \"first_reply\" and \"next_reply\" of priority \"{priority.name}\" "
+        + "can't be over {max_business_reply_hours}h",
     }
   }
 }

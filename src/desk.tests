@@ -123,8 +123,8 @@ test "a business promise can't be in days, however they're written" {
     .starts_with(`write the business promises of priority "normal"`)
 }
 
-test "a business promise may be any number of hours" {
-  expect promising(each("24h", "1000h30m", "4 hours", "120 seconds", "PT48H"), "business")
+test "a business promise may be more hours than a day has" {
+  expect promising(each("24h", "1000h30m", "9999h", "4 hours", "120 seconds", "PT48H"), "business")
     == "accepted"
 }
 
