@@ -1,3 +1,5 @@
+import random
+import ./desk { Desk, Escalation, Length, Name, Team }
 import ./fixtures { days_off, example_desk, small_desk }
 import ./ledger { Move }
 import ./policy { Policy }
@@ -141,4 +143,78 @@ test "the report ends with what each policy means" {
   for at, line in report.lines().last_items(Policy.all.size) {
     expect line.starts_with("{Policy.all[at]}  ") and line.ends_with("  {Policy.all[at].meaning}")
   }
+}
+
+// The teams and topics have about as much work as hours, so some have too much and some don't.
+fn draw_stretched_desk(seed: Int) -> Desk {
+  var rng = random.new(seed), drawn = example_desk()
+  for edit shift in drawn.shifts {
+    shift.people = rng.between(1, 2)
+    last_day_off = rng.between(1, 28).zero_pad(2)
+    if rng.chance(0.4) {
+      shift.schedule.value.holidays = days_off(["2027-01-20..2027-02-{last_day_off}"])
+    }
+  }
+
+  drawn.shifts[0].people = rng.between(1, 6)
+  for edit region in drawn.regions { region.tickets_per_week = F64(rng.between(5, 30)) }
+  for edit topic in drawn.topics {
+    topic.share = rng.between(1, 5)
+    topic.escalation = Escalation { percent: 30.0, effort: Length { minutes: rng.between(1, 900) } }
+  }
+
+  drawn
+}
+
+// The line that's due if this team has too much work, in one skill or else in all of them.
+fn expected_warning(study: Study, runs: Int, team: Team, skill: Name?) -> Text? {
+  var work = 0, hours = 0
+  for run in 1..=runs {
+    for script in workload.draw(study.desk, study.period, study.seed, run) {
+      if skill is some(name) and study.desk.topics[script.topic].skill != name { continue }
+      for step in script.steps {
+        if step.move.party.name == team.name { work += step.effort }
+      }
+    }
+
+    for shift in study.desk.shifts {
+      if skill is some(name) and not shift.skills.has(name) { continue }
+      if shift.team == team {
+        hours += shift.people * shift.schedule.value.minutes_in(study.period)
+      }
+    }
+  }
+
+  if work <= hours { return none }
+
+  means =
+    [work, hours].map(total => (F64(total) / F64(60 * runs)).round().to_fixed(0).with_commas())
+  what = if skill is some(name) { "{name} work" } else { "work" }
+  "Too much {what} for the {team.name}: {means[0]} hours a run, with {means[1]} to do it in."
+}
+
+test "just the teams and topics with more work than hours are warned of, in order" {
+  set_time_limit(120s)
+  seed = each(0..40)
+  runs = 1 + seed % 3
+  study = Study(draw_stretched_desk(seed), 1, seed)
+  lines = render(study, study.compare(runs)).lines().map(line => "{line}")
+
+  var expected = lines.filter(line => line.contains("% busy under"))
+  for team in [Team.desk, :engineers] {
+    if expected_warning(study, runs, team, none) is some(line) {
+      expected.push(line)
+    } else {
+      expected.append(
+        study.desk.topics.filter_map(topic => expected_warning(study, runs, team, topic.skill))
+      )
+    }
+  }
+
+  if not expected.is_empty() {
+    expected.push("A queue that never empties keeps growing, so more months may show longer waits.")
+  }
+
+  legend_end = lines.find_where(line => line.starts_with("shared-queue")) else panic("no legend")
+  expect lines[legend_end + 1..].filter(line => not line.is_empty()) == expected
 }
