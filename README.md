@@ -37,6 +37,28 @@ Each command takes `--months` (3) and `--seed` (1). `compare` takes `--runs` (10
 for a desk that can't be played or a ticket that doesn't exist, 2 for a wrong command line or a file
 that can't be read, 3 if the results couldn't be written, and 141 if a pipe's reader went away.
 
+## Warnings of too much work
+
+A desk that can't keep up looks better over three months than it is, since each run begins with no
+backlog. So `compare` ends by naming each shift that's over 95% busy, and then each team whose work
+is more than its hours, over all the runs together:
+
+    Too much work for the engineers: 1,136 hours a run, with 1,008 to do it in.
+
+Work is the drawn effort of every ticket, without rereading. Hours are the team's working time in the
+months of new tickets, less holidays. For a team without that line, each topic is judged likewise,
+against the team's people with its skill:
+
+    Too much api work for the desk: 406 hours a run, with 170 to do it in.
+
+These overloads can still go unwarned, unless they make a shift over 95% busy:
+- Work that only exceeds the hours once rereading is added.
+- Several topics that each fit, but together are too much for the few people who have their skills.
+- Work that a policy keeps for one shift or person while others are free, as `local-owner` does.
+- Too much work in some weeks or some runs, when the total fits, or only after the months are over.
+
+If you suspect one, try more `--months`, and see whether the waits and the backlog grow.
+
 ## The policies
 
 | Policy | Who works on a ticket |

@@ -2,6 +2,7 @@
 import sorted
 import unicode { Align }
 import ./calendar { minutes_per_day }
+import ./desk { Team }
 import ./study { Study, Summary, Tally }
 
 // A shift that works this much of its time has a queue that hardly ever empties.
@@ -155,6 +156,8 @@ fn overload_warnings(study: Study, summaries: [Summary]) -> Text {
     }
   }
 
+  // Every policy has the same work and hours.
+  warnings.add(too_much_work(study, summaries[0]))
   if not warnings.is_empty() {
     warnings.add(
       "A queue that never empties keeps growing, so more months may show longer waits.\n"
@@ -162,6 +165,27 @@ fn overload_warnings(study: Study, summaries: [Summary]) -> Text {
   }
 
   warnings
+}
+
+fn too_much_work(study: Study, summary: Summary) -> Text {
+  var lines = ""
+  runs = summary.by_run.size
+  for team in Team.all {
+    for excess in summary.demand.overloads(study.desk, team, summary.staffed_by_shift) {
+      kind = if excess.skill is some(skill) { "{skill} work" } else { "work" }
+      lines.add(
+        "Too much {kind} for the {team.name}: {hours_a_run(excess.work, runs)} hours a run, "
+          + "with {hours_a_run(excess.staffed, runs)} to do it in.\n"
+      )
+    }
+  }
+
+  lines
+}
+
+// To the nearest hour, with halves rounded up.
+fn hours_a_run(minutes: Int, runs: Int) -> Text {
+  ((minutes + 30 * runs) / (60 * runs)).with_commas()
 }
 
 fn ratio(part: Int, whole: Int) -> F64? {

@@ -218,3 +218,11 @@ test "just the teams and topics with more work than hours are warned of, in orde
   legend_end = lines.find_where(line => line.starts_with("shared-queue")) else panic("no legend")
   expect lines[legend_end + 1..].filter(line => not line.is_empty()) == expected
 }
+
+test hours_a_run {
+  29, 1       => "0"
+  30, 1       => "1"
+  299, 2      => "2"
+  300, 2      => "3"
+  681_600, 10 => "1,136"
+}

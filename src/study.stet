@@ -2,6 +2,7 @@
 import cores
 import ./calendar { Span }
 import ./desk { Desk }
+import ./overload { Demand }
 import ./policy { Policy }
 import ./simulation { is_full_play }
 import ./staff
@@ -128,6 +129,7 @@ pub type Summary {
   pub readonly by_priority: List<Tally>,
   pub readonly staffed_by_shift: List<Int>,  // The minutes on duty during the period.
   pub readonly worked_by_shift: List<Int>,   // How many of those went on tickets.
+  pub readonly demand: Demand,
   pub readonly open_at_end: Int = 0,
 }
   // The total has just the tickets of the runs.
@@ -142,6 +144,7 @@ fn Summary.new(desk: Desk, policy: Policy) -> Summary {
     by_priority: desk.priorities.map(_ => Tally {}),
     staffed_by_shift: List.filled(desk.shifts.size, 0),
     worked_by_shift: List.filled(desk.shifts.size, 0),
+    demand: Demand(desk),
   }
 }
 
@@ -168,6 +171,7 @@ fn Summary.add_run(edit self, study: Study, tickets: [Ticket]) {
     @all.add(ticket)
     @by_region[ticket.script.region].add(ticket)
     @by_priority[ticket.script.priority].add(ticket)
+    @demand.add(ticket.script)
     if ticket.ledger.last_move > study.period.end { @open_at_end += 1 }
     for sitting in ticket.sittings {
       @worked_by_shift[people[sitting.person].shift] += sitting.span.overlap(study.period)
