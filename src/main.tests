@@ -751,3 +751,24 @@ test "a topic with more work than its people's hours is warned of" with scenario
 
   expect_output(described, "compare desk.json --months 1 --runs 2", reported)
 }
+
+test "a ticket that waits for endless holidays exits with 1, and says whose" with scenarios {
+  (usual, closed, message) = each(
+    (
+      `["2027-12-24", "2027-12-31"]`,
+      `["2027-12-24..9999-12-31"]`,
+      `one-owner can't finish: a ticket is waiting for region "Europe", whose "holidays" never end`,
+    ),
+    (
+      `["2027-12-24..2028-01-03"]`,
+      `["2027-12-24..9999-12-31"], "cover": "Boston"`,
+      `local-owner can't finish: a ticket is waiting for shift "Dublin", whose "holidays" never end`,
+    ),
+  )
+
+  with_tool(() => {
+    scenarios.write_file("desk.json", business_json.replace(usual, closed))
+    command = each("compare desk.json", "tickets desk.json")
+    expect run_command(command) == refusal(1, message)
+  })
+}
