@@ -54,8 +54,9 @@
   means the first, and one that's skipped moves forward with the clocks.
 - "Time spent busy" covers only the months of new tickets. Above 95%, the report warns of it.
 - A business promise in weeks or years is refused like one in days, and so is `0d4h`.
-- A holiday that runs to `9999-12-31` never ends. If a ticket waits for someone whose holidays never
-  end, and no cover can take it, the whole run is refused, since it doesn't fit in the calendar.
+- A holiday that runs to `9999-12-31` never ends. If a ticket waits for a shift or a region whose
+  holidays never end, and nobody else may take it, the run is refused. The message names the first
+  policy that can't finish, and one such shift or region.
 - A ticket that has gone to the cover stays open to them until someone takes it, even once its owner
   is back.
 - If the cover is away too, a ticket waits for them or its owner. It doesn't go on to the cover's own

@@ -48,6 +48,10 @@ pub fn Holidays.new(listed: [Holiday]) -> Holidays {
 
 pub fn Holidays.is_empty(self) -> Bool { @listed.is_empty() }
 
+pub fn Holidays.never_end(self) -> Bool {
+  @listed.any(holiday => holiday.last.plus_days(1) is none)
+}
+
 pub spec fn Holidays.has(self, date: time.Date) -> Bool { is_in_any(@listed, date.day_number()) }
 
 // The first date, from this one on, that isn't a holiday. There's none if they end the calendar.

@@ -1,7 +1,7 @@
 // Plays tickets under one policy, jumping from each minute when something happens to the next.
 import ./business_hours { BusinessHours }
-import ./calendar { Minute, Span }
-import ./desk { Desk, Shift, Team }
+import ./calendar { Minute, Span, end_of_time }
+import ./desk { Desk, Invalid, Shift, Team }
 import ./policy { Policy, local_shifts }
 import ./staff { Person, PersonId, is_cover }
 import ./ticket { Ticket }
@@ -240,6 +240,7 @@ fn Simulation.run(edit self) {
 
     next = @next_event()
     if next < @now { panic("time never runs backward") }
+    if next == end_of_time { fail @endless_wait("shift", @awaited_shift().name) }
     @now = next
 
     // Everyone's hours come first, since where a ticket goes next depends on its owner's.
@@ -253,23 +254,51 @@ fn Simulation.run(edit self) {
 }
 
 fn Simulation.next_event(self) -> Minute {
-  // Time never jumps over the end of a workday.
-  claim every worker in @workers { result <= worker.person.workday.end }
+  // Time never jumps over the end of the workday of someone who has a job.
+  claim every worker in @workers { worker.job is none or result <= worker.person.workday.end }
 
-  var next = if @incoming.peek() is some((at, _)) { at } else { Int.max_value() }
-  for worker in @workers { next = min(next, worker.next_event(@now)) }
+  var next = if @incoming.peek() is some((at, _)) { at } else { end_of_time }
+  if @workers.any(worker => worker.job is not none) {
+    for worker in @workers { next = min(next, worker.next_event(@now)) }
+  } else {
+    // Nothing moves until a customer writes, or someone comes in who may take a waiting ticket.
+    for _, queue in @queues {
+      if queue.waiting.is_empty() { continue }
+      for id in queue.takers { next = min(next, @workers[id].person.workday.start) }
+    }
+  }
+
   next
 }
 
-// Ends the workdays that end now, and returns who has gone home.
+// Once nothing more can happen, the shift of someone who would have to take a waiting ticket.
+fn Simulation.awaited_shift(self) -> read Shift {
+  for _, queue in @queues {
+    if not queue.waiting.is_empty() { return @shift_of(queue.takers[0]) }
+  }
+
+  panic("an unresolved ticket is waiting somewhere")
+}
+
+fn Simulation.endless_wait(self, kind: Str, name: Str) -> Invalid {
+  Invalid {
+    message: "{@policy} can't finish: a ticket is waiting for {kind} \"{name}\", "
+      + "whose \"holidays\" never end",
+  }
+}
+
+// Ends the workdays that are over, and returns who has gone home.
 fn Simulation.end_workdays(edit self) -> List<PersonId> {
-  proved require every worker in @workers { @now <= worker.person.workday.end }
+  proved require every worker in @workers {
+    worker.job is none or @now <= worker.person.workday.end
+  }
+
   claim if succeeds { @has_current_workdays() }
 
   var gone_home = List<PersonId>()
   for id in 0..@workers.size {
     edit person = @workers[id].person
-    if person.workday.end == @now {
+    if person.workday.end <= @now {
       person.workday = @desk.shifts[person.shift].schedule.value.next_span(@now)
 
       // With round-the-clock hours, the next workday has already begun.
@@ -386,8 +415,17 @@ fn Simulation.pass_on(edit self, id: TicketId) {
         == (old @queues).values().sum(one => times_in(one.waiting, other)) + Int(other == id)
     }
   } else {
-    hours = @desk.regions[ticket.script.region].schedule.value
-    @incoming.push((hours.after_working(@now, ticket.step().effort), id), is_earlier)
+    @incoming.push((@next_written_at(ticket), id), is_earlier)
+  }
+}
+
+// When the customer, who has just been left this ticket, will write again.
+fn Simulation.next_written_at(self, ticket: Ticket) -> Minute {
+  region = @desk.regions[ticket.script.region]
+  hours = region.schedule.value
+  hours.after_working(@now, ticket.step().effort) catch e {
+    if hours.holidays.never_end() { fail @endless_wait("region", region.name) }
+    fail e
   }
 }
 

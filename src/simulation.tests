@@ -141,14 +141,32 @@ test "a shift whose holidays never end leaves the work to the others" {
 test "a run is refused if a ticket waits for someone whose holidays never end" {
   var closed = small_desk()
   for_good = days_off(["2027-02-02..9999-12-31"])
-  if each(false, true) {
+  awaited = each(`region "Europe"`, `shift "West"`)
+  if awaited.starts_with("region") {
     closed.regions[0].schedule.value.holidays = for_good
   } else {
     for edit shift in closed.shifts { shift.schedule.value.holidays = for_good }
   }
 
+  // Only West has the skill, so East's holidays aren't to blame.
+  closed.shifts[0].skills.clear()
+  policy = each(Policy.all)
   slow = script("2027-02-01 15:00", [(:reply, 30), (:answer, 120), (:reply, 5)])
-  expect resolved_at(closed, each(Policy.all), [slow]) fails calendar.OffCalendar {}
+  why = "{policy} can't finish: a ticket is waiting for {awaited}, whose \"holidays\" never end"
+  expect resolved_at(closed, policy, [slow]) fails Invalid { message } and message == why
+}
+
+test "holidays aren't blamed for an answer that outlasts the calendar" {
+  slow = script("2027-02-01 15:00", [(:reply, 30), (:answer, 1 << 40), (:reply, 5)])
+  expect resolved_at(small_desk(), :one_owner, [slow]) fails calendar.OffCalendar {}
+}
+
+test "a ticket waits out centuries, and the others are played meanwhile" {
+  var resting = small_desk()
+  resting.shifts[0].schedule.value.holidays = days_off(["2027-02-02..2999-12-31"])
+  meanwhile = script("2500-06-01 15:50", [(:reply, 30)])
+  expect resolved_at(resting, :one_owner, [two_replies(), meanwhile])
+    == [utc("3000-01-01 00:20"), utc("2500-06-02 08:20")]
 }
 
 expect play(small_desk(), :one_owner, february(), []).is_empty()
