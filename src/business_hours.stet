@@ -1,12 +1,8 @@
 // Counts the minutes of a schedule. A ticket in a backlog may wait for years, so each workday is
 // looked up once and remembered, and a long wait is as quick to count as a short one.
 import time
-import ./calendar { Minute, Schedule, Span, end_of_time, minutes_per_day }
+import ./calendar { Minute, Schedule, Span, end_of_time, max_days_apart, minutes_per_day }
 import ./range_set { RangeSet }
-
-// A workday is within this many days of its date in UTC. The zone library allows an offset of over
-// a week, and hours may run into the next day.
-const max_days_apart = 9
 
 pub type BusinessHours {
   pub readonly schedule: Schedule,

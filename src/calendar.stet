@@ -1,11 +1,18 @@
 // Turns weekly working hours on a local clock into stretches of real time.
+part counting
+
 import json { Json }
 import time
 import tzdata
 import zone
 import ./holidays { Holidays }
+import ./range_set { RangeSet }
 
 pub const minutes_per_day = 24 * 60
+
+// A workday is within this many days of its date in UTC. The zone library allows an offset of over
+// a week, and hours may run into the next day.
+pub const max_days_apart = 9
 
 // An instant, as minutes since the start of 1970 in UTC.
 pub type Minute = Int
@@ -112,6 +119,7 @@ fn Days.has(self, date: time.Date) -> Bool { @worked.has(Weekday.all[date.weekda
 
 // Hours that don't end later than they start run into the next day.
 pub type Hours { from: time.TimeOfDay, to: time.TimeOfDay }
+  where from.second == 0 and from.ms == 0 and to.second == 0 and to.ms == 0
 
 pub Hours is Shown {
   fn text(self) -> Text { "{clock_text(@from)}-{clock_text(@to)}" }
@@ -139,6 +147,9 @@ fn read_clock(text: Str) -> time.TimeOfDay? {
 }
 
 fn Hours.is_overnight(self) -> Bool { @to.ms_since_midnight() <= @from.ms_since_midnight() }
+
+// In minutes after midnight.
+fn Hours.opens(self) -> Int { 60 * @from.hour + @from.minute }
 
 fn Hours.minutes(self) -> Int {
   apart = (@to.ms_since_midnight() - @from.ms_since_midnight()) / 60_000
@@ -277,10 +288,6 @@ pub fn Schedule.spans_in(self, period: Span) -> List<Span> {
   }
 
   spans
-}
-
-pub fn Schedule.minutes_in(self, period: Span) -> Int {
-  @spans_in(period).sum(span => span.minutes())
 }
 
 pub fn Schedule.minutes_shared(self, other: Schedule, period: Span) -> Int {

@@ -180,3 +180,37 @@ test "time off is time away just if it has usual hours in it, however the clocks
     span = next
   }
 }
+
+// Goes through the workdays one by one.
+fn Schedule.minutes_walked(self, period: Span) -> Int {
+  @spans_in(period).sum(span => span.minutes())
+}
+
+test "minutes are counted as they're walked, however the clocks change" {
+  (name, change) = each(odd_clock_changes[..] + [("America/Juneau", "1867-10-19 00:30")])
+  hours = each("23:30-23:30", "00:00-24:00", "00:30-02:15", "22:00-06:00", "03:00-02:30")
+  holiday = each("2000-01-01", change[..10])
+  working = schedule(name, each("sun", "thu-sat", "mon-sun"), hours, [holiday])
+  for reach in [0, 50, 700, 1500, 40_000] {
+    for period in [(-reach, 20), (-20, reach), (-reach, reach)] {
+      span = Span { start: utc(change) + period.0, end: utc(change) + period.1 }
+      expect working.minutes_in(span) == working.minutes_walked(span)
+    }
+  }
+}
+
+test "centuries are counted as they're walked" {
+  name = each("Europe/Dublin", "Africa/Casablanca", "America/Nuuk", "Asia/Tokyo")
+  off = ["2027-12-24..2028-01-03", "2031-05-01", "2060-03-01..2071-07-09"]
+  working = schedule(name, "fri-tue", each("09:00-17:30", "02:30-01:15"), off)
+  period = between("1890-02-03 10:17", "2130-10-31 00:43")
+  expect working.minutes_in(period) == working.minutes_walked(period)
+}
+
+test "the whole calendar is counted, and nothing outside it" {
+  daily = schedule("UTC", "mon-sun", "09:00-10:00")
+
+  // The last day has no hours, since there's no next day for them to end on.
+  expect daily.minutes_in(Span { start: -end_of_time / 2, end: end_of_time }) == 60 * 3_652_424
+  expect daily.minutes_in(Span { start: end_of_time, end: end_of_time + 1 }) == 0
+}

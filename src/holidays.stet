@@ -54,6 +54,26 @@ pub fn Holidays.never_end(self) -> Bool {
 
 pub spec fn Holidays.has(self, date: time.Date) -> Bool { is_in_any(@listed, date.day_number()) }
 
+// The number of the first day, from this one on, that's a holiday.
+pub fn Holidays.next_day_off(self, day: Int) -> Int? {
+  claim every date: time.Date {
+    if day <= date.day_number() and @has(date) {
+      result is some(first) and first <= date.day_number()
+    }
+  }
+
+  @days.next_present(day)
+}
+
+// The same for a day that isn't one. It's past the calendar's end if they never end.
+pub fn Holidays.next_day_in(self, day: Int) -> Int {
+  claim every date: time.Date {
+    if day <= date.day_number() < result { @has(date) }
+  }
+
+  @days.next_absent(day)
+}
+
 // The first date, from this one on, that isn't a holiday. There's none if they end the calendar.
 pub fn Holidays.skip(self, date: time.Date) -> time.Date? {
   claim (result == date) == not @has(date)

@@ -50,6 +50,16 @@ pub fn RangeSet.next_absent(self, from: Int) -> Int {
   if @runs.get(at) is some(run) and run.start <= from { run.end } else { from }
 }
 
+// The first number, from this one on, that is.
+pub fn RangeSet.next_present(self, from: Int) -> Int? {
+  claim every number: Int {
+    if from <= number and @has(number) { result is some(first) and first <= number }
+  }
+
+  run = try @runs.get(@runs.partition_point(one => one.end <= from))
+  max(run.start, from)
+}
+
 fn RangeSet.size(self) -> Int { @runs.last()?.count_through() else 0 }
 
 // How many members of the first `count` runs are below the number.
