@@ -1,24 +1,21 @@
-// Counts the minutes of a schedule. A ticket in a backlog may wait for years, so each workday is
-// looked up once and remembered, and a long wait is as quick to count as a short one.
-import time
-import ./calendar { Minute, Schedule, Span, end_of_time, max_days_apart, minutes_per_day }
-import ./range_set { RangeSet }
+// Counts the minutes of a region's business hours. The years in which tickets move are listed by
+// workday, and any empty years between them are only counted.
+import ./calendar { Minute, Schedule, Span, end_of_time }
+import ./listing { Listing }
+
+// A listing, and how many minutes there are `before` it.
+type Era { before: Int, listing: Listing }
 
 pub type BusinessHours {
   pub readonly schedule: Schedule,
-  origin: Minute,  // Nothing earlier can be counted.
-  listed: RangeSet,
-  next_date: time.Date?,  // The first whose hours aren't listed yet, if any has more.
+  origin: Minute,   // Nothing earlier can be counted.
+  eras: List<Era>,  // In order.
 }
-  claim every minute: Minute {
-    if @listed.has(minute) { @schedule.is_working(minute) }
-  }
-  claim every date: time.Date {
-    every minute: Minute {
-      if minute >= @origin and @schedule.workday_has(date, minute) {
-        @listed.has(minute) or @next_date is some(next) and next.day_number() <= date.day_number()
-      }
-    }
+  claim @eras.size > 0 and @eras[0].listing.origin == @origin
+  claim every era in @eras {
+    identical(era.listing.schedule, @schedule)
+      and era.listing.origin >= @origin
+      and era.before == @schedule.working_minutes(@origin, era.listing.origin)
   }
   claim every method {
     identical(@schedule, old @schedule) and @origin == old @origin
@@ -27,23 +24,16 @@ pub type BusinessHours {
 pub fn BusinessHours.new(schedule: Schedule, origin: Minute) -> BusinessHours {
   claim identical(result.schedule, schedule)
 
-  first_date = time.Date { year: 0, month: 1, day: 1 }
-  skipped = origin.floor_div(minutes_per_day) - max_days_apart - first_date.day_number()
-  BusinessHours {
-    schedule,
-    origin,
-    listed: RangeSet(),
-    next_date: first_date.plus_days(max(skipped, 0)),
-  }
+  BusinessHours { schedule, origin, eras: [Era { before: 0, listing: Listing(schedule, origin) }] }
 }
 
 pub fn BusinessHours.minutes_in(edit self, span: Span) -> Int {
   require span.start >= @origin
   claim result == @schedule.working_minutes(span.start, span.end)
 
-  while not @is_listed_through(span.end) { @list_next_date() }
-  proof counts_are_right(self, span.start, span.end)
-  @listed.count_in(span.start, span.end)
+  proof calendar.working_minutes_add_up(@schedule, @origin, span.start, span.end)
+  earlier = @minutes_before(span.start)
+  @minutes_before(span.end) - earlier
 }
 
 // The last minute at which no more than this many have been counted since `from`. If they're used
@@ -54,41 +44,32 @@ pub fn BusinessHours.last_within(edit self, from: Minute, minutes: Int) -> Minut
     (end <= result) == (@schedule.working_minutes(from, end) <= minutes)
   }
 
-  loop {
-    last = @listed.nth_from(from, minutes) else end_of_time
-    if @is_listed_through(last) {
-      proof counts_are_right(self, from, last)
-      prove every end in from..=end_of_time {
-        (end <= last) == (@schedule.working_minutes(from, end) <= minutes)
-      } by {
-        calendar.working_minutes_add_up(@schedule, from, min(end, last), max(end, last))
-      }
-
-      return last
-    }
-
-    @list_next_date()
+  total = @minutes_before(from) + minutes
+  at = @eras.partition_point(one => one.before <= total) - 1
+  edit era = @eras[at]
+  start = era.listing.origin
+  last = era.listing.last_within(start, total - era.before)
+  prove every end in from..=end_of_time {
+    (end <= last) == (@schedule.working_minutes(from, end) <= minutes)
+  } by {
+    calendar.working_minutes_add_up(@schedule, @origin, from, end)
+    calendar.working_minutes_add_up(@schedule, @origin, min(start, end), max(start, end))
   }
+
+  last
 }
 
-fn BusinessHours.is_listed_through(self, minute: Minute) -> Bool {
-  next = @next_date else return true
-  next.day_number() > minute.floor_div(minutes_per_day) + max_days_apart
-}
+fn BusinessHours.minutes_before(edit self, minute: Minute) -> Int {
+  proved require minute >= @origin
+  claim result == @schedule.working_minutes(@origin, minute)
 
-fn BusinessHours.list_next_date(edit self) {
-  date = @next_date else panic("some hours aren't listed yet")
-  if @schedule.workday(date) is some(span) { @listed.add(span.start, span.end) }
-  @next_date = if date.plus_days(1) is some(next) { @schedule.holidays.skip(next) } else { none }
-}
+  at = @eras.partition_point(one => one.listing.origin <= minute) - 1
+  edit era = @eras[at]
+  since = Span { start: era.listing.origin, end: minute }
+  proof calendar.working_minutes_add_up(@schedule, @origin, since.start, minute)
+  if era.listing.is_near(minute) { return era.before + era.listing.minutes_in(since) }
 
-proof fn counts_are_right(hours: BusinessHours, start: Minute, end: Minute) {
-  require hours.origin <= start
-    and Int.min_value() <= end <= Int.max_value()
-    and hours.is_listed_through(end)
-  claim hours.listed.members_in(start, end) == hours.schedule.working_minutes(start, end)
-
-  prove every minute in start..end {
-    hours.listed.has(minute) == hours.schedule.is_working(minute)
-  }
+  before = era.before + @schedule.minutes_in(since)
+  @eras.insert(at + 1, Era { before, listing: Listing(@schedule, minute) })
+  before
 }

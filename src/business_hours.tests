@@ -1,3 +1,5 @@
+import random
+import ./calendar { minutes_per_day }
 import ./fixtures { between, schedule, utc }
 
 fn office(off: [Str] = []) -> BusinessHours {
@@ -53,5 +55,19 @@ test "as the clocks change, business hours are those that a shift would work" {
     minutes = working.minutes_in(Span { start, end })
     expect hours.last_within(start, minutes) == working.next_span(end).start
     expect hours.minutes_in(Span { start, end }) == minutes
+  }
+}
+
+test "minutes are counted across empty years, whichever years are asked about first" (seed: Int) {
+  var rng = random.new(seed)
+  working = schedule("Europe/Dublin", "mon-fri", "09:00-17:00", ["2029-06-01..2031-05-31"])
+  origin = utc("2027-02-01 00:00")
+  var hours = BusinessHours(working, origin), unbroken = Listing(working, origin)
+  for _ in 0..8 {
+    start = origin + rng.below(8 * 365 * minutes_per_day)
+    span = Span { start, end: start + rng.below(3 * 365 * minutes_per_day) }
+    expect hours.minutes_in(span) == unbroken.minutes_in(span)
+    minutes = rng.below(9999 * 60)
+    expect hours.last_within(start, minutes) == unbroken.last_within(start, minutes)
   }
 }

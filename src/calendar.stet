@@ -294,6 +294,9 @@ pub fn Schedule.minutes_shared(self, other: Schedule, period: Span) -> Int {
   @spans_in(period).sum(span => other.minutes_in(span))
 }
 
+// A century, which keeps a leap past the calendar's end within the range of a Moment.
+const max_leap = 36_500 * minutes_per_day
+
 // When something that takes this many working minutes is done, if it can start at `from`.
 pub fn Schedule.after_working(self, from: Minute, minutes: Int) -> Minute {
   require minutes > 0
@@ -302,7 +305,16 @@ pub fn Schedule.after_working(self, from: Minute, minutes: Int) -> Minute {
   var left = minutes, span = @next_span(from)
   while left > span.minutes() {
     left -= span.minutes()
-    span = @next_span(span.end)
+
+    // Working time passes no faster than real time, so it can't be done within the leap.
+    var next = span.end
+    if left > 2 * minutes_per_week {
+      leap = Span { start: next, end: next + min(left - 1, max_leap) }
+      left -= @minutes_in(leap)
+      next = leap.end
+    }
+
+    span = @next_span(next)
   }
 
   span.start + left

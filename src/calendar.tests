@@ -214,3 +214,12 @@ test "the whole calendar is counted, and nothing outside it" {
   expect daily.minutes_in(Span { start: -end_of_time / 2, end: end_of_time }) == 60 * 3_652_424
   expect daily.minutes_in(Span { start: end_of_time, end: end_of_time + 1 }) == 0
 }
+
+test "a long wait ends on the very minute that uses it up" {
+  hours = each("09:00-17:00", "00:00-24:00", "03:00-02:30")
+  working = schedule("Europe/Berlin", each("tue", "mon-sun"), hours, ["2027-06-01..2029-01-01"])
+  start = utc("2027-02-02 10:00")
+  minutes = each(20_160, 21_601, 100_000, 480 * 2000)
+  end = working.after_working(start, minutes)
+  expect working.has(end - 1) and working.minutes_walked(Span { start, end }) == minutes
+}

@@ -22,7 +22,7 @@ def timed(desk, command):
     return done.returncode, resource.getrusage(resource.RUSAGE_CHILDREN).ru_utime - before
 
 
-def expect_as_quick(label, desk, plain, command, exit_code=0):
+def expect_as_quick(label, desk, plain, command="compare --runs 2", exit_code=0):
     plain_code, plain_seconds = timed(plain, command)
     assert plain_code == 0, f"{label}: the plain desk exited with {plain_code}"
 
@@ -44,7 +44,7 @@ for clock in ("always", "business"):
             desk["priorities"][1].update({"clock": clock, field: f"{hours}h"})
             is_refused = clock == "business" and field != "resolution" and hours > 9999
             label = f"{clock} {field} of {hours}h"
-            expect_as_quick(label, desk, example("business-hours"), "compare", int(is_refused))
+            expect_as_quick(label, desk, example("business-hours"), exit_code=int(is_refused))
 
 
 def closed(names, last_year, cover=None, times=1):
@@ -65,12 +65,12 @@ def closed(names, last_year, cover=None, times=1):
 for names in (["Dublin"], ["Boston"], ["Leeds"], ["Dublin", "Boston"], ["Europe"], ["Americas"]):
     for last_year in (2999, 9990, 9999):
         desk, plain = closed(names, last_year, times=3), closed(names, 2028, times=3)
-        expect_as_quick(f"{names} to {last_year}", desk, plain, "compare", int(last_year == 9999))
+        expect_as_quick(f"{names} to {last_year}", desk, plain, exit_code=int(last_year == 9999))
 
 for last_year in (2999, 9999):
     desk, plain = (closed(["Dublin"], year, "Boston", times=10) for year in (last_year, 2028))
-    expect_as_quick(f"covered to {last_year}", desk, plain, "compare", int(last_year == 9999))
+    expect_as_quick(f"covered to {last_year}", desk, plain, exit_code=int(last_year == 9999))
 
 # Nor do the years that a customer takes to reopen a ticket.
 plain = example("business-hours")
-expect_as_quick("a slow customer", {**plain, "reopens_after": "99999h"}, plain, "compare")
+expect_as_quick("a slow customer", {**plain, "reopens_after": "99999h"}, plain)

@@ -1,0 +1,97 @@
+// Lists the minutes of a schedule. A ticket in a backlog may wait for years, so each workday is
+// looked up once and remembered, and a long wait is as quick to count as a short one.
+import time
+import ./calendar { Minute, Schedule, Span, end_of_time, max_days_apart, minutes_per_day }
+import ./range_set { RangeSet }
+
+const max_days_listed = 100
+
+pub type Listing {
+  pub readonly schedule: Schedule,
+  pub readonly origin: Minute,  // Nothing earlier can be counted.
+  listed: RangeSet,
+  next_date: time.Date?,  // The first whose hours aren't listed yet, if any has more.
+}
+  claim every minute: Minute {
+    if @listed.has(minute) { @schedule.is_working(minute) }
+  }
+  claim every date: time.Date {
+    every minute: Minute {
+      if minute >= @origin and @schedule.workday_has(date, minute) {
+        @listed.has(minute) or @next_date is some(next) and next.day_number() <= date.day_number()
+      }
+    }
+  }
+  claim every method {
+    identical(@schedule, old @schedule) and @origin == old @origin
+  }
+
+pub fn Listing.new(schedule: Schedule, origin: Minute) -> Listing {
+  claim identical(result.schedule, schedule) and result.origin == origin
+
+  first_date = time.Date { year: 0, month: 1, day: 1 }
+  skipped = origin.floor_div(minutes_per_day) - max_days_apart - first_date.day_number()
+  Listing { schedule, origin, listed: RangeSet(), next_date: first_date.plus_days(max(skipped, 0)) }
+}
+
+pub fn Listing.minutes_in(edit self, span: Span) -> Int {
+  require span.start >= @origin
+  claim result == @schedule.working_minutes(span.start, span.end)
+
+  while not @is_listed_through(span.end) { @list_next_date() }
+  proof counts_are_right(self, span.start, span.end)
+  @listed.count_in(span.start, span.end)
+}
+
+// The last minute at which no more than this many have been counted since `from`. If they're used
+// up at closing time, that's the next opening.
+pub fn Listing.last_within(edit self, from: Minute, minutes: Int) -> Minute {
+  require from >= @origin and minutes >= 0
+  claim result >= min(from, end_of_time)
+  claim every end in from..=end_of_time {
+    (end <= result) == (@schedule.working_minutes(from, end) <= minutes)
+  }
+
+  loop {
+    last = @listed.nth_from(from, minutes) else end_of_time
+    if @is_listed_through(last) {
+      proof counts_are_right(self, from, last)
+      prove every end in from..=end_of_time {
+        (end <= last) == (@schedule.working_minutes(from, end) <= minutes)
+      } by {
+        calendar.working_minutes_add_up(@schedule, from, min(end, last), max(end, last))
+      }
+
+      return last
+    }
+
+    @list_next_date()
+  }
+}
+
+// Whether listing up to this minute would be about as quick as starting a new listing there.
+pub fn Listing.is_near(self, minute: Minute) -> Bool {
+  @is_listed_through(minute - max_days_listed * minutes_per_day)
+}
+
+fn Listing.is_listed_through(self, minute: Minute) -> Bool {
+  next = @next_date else return true
+  next.day_number() > minute.floor_div(minutes_per_day) + max_days_apart
+}
+
+fn Listing.list_next_date(edit self) {
+  date = @next_date else panic("some hours aren't listed yet")
+  if @schedule.workday(date) is some(span) { @listed.add(span.start, span.end) }
+  @next_date = if date.plus_days(1) is some(next) { @schedule.holidays.skip(next) } else { none }
+}
+
+proof fn counts_are_right(hours: Listing, start: Minute, end: Minute) {
+  require hours.origin <= start
+    and Int.min_value() <= end <= Int.max_value()
+    and hours.is_listed_through(end)
+  claim hours.listed.members_in(start, end) == hours.schedule.working_minutes(start, end)
+
+  prove every minute in start..end {
+    hours.listed.has(minute) == hours.schedule.is_working(minute)
+  }
+}
