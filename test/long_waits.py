@@ -4,6 +4,7 @@ import json
 import os
 import resource
 import subprocess
+from datetime import date, timedelta
 from pathlib import Path
 
 EXAMPLES = Path(__file__).parent.parent / "examples"
@@ -74,3 +75,33 @@ for last_year in (2999, 9999):
 # Nor do the years that a customer takes to reopen a ticket.
 plain = example("business-hours")
 expect_as_quick("a slow customer", {**plain, "reopens_after": "99999h"}, plain)
+
+
+def listed_singly(desk):
+    """Gives each person a shift, with a fortnight's leave of their own."""
+    people = [shift for shift in desk["shifts"] for _ in range(shift["people"])]
+    shifts = []
+    for at, shift in enumerate(people):
+        first = date(2027, 2, 1) + timedelta(days=2 * at)
+        leave = [f"{first}..{first + timedelta(days=13)}"]
+        shifts.append({**shift, "name": f"p{at}", "people": 1, "holidays": leave})
+    return {**desk, "shifts": shifts}
+
+
+def wide(regions, topics, tickets_per_week):
+    """The first example as five shifts of 30, which all have every skill."""
+    desk = example("three-sites")
+    skills = [f"s{at}" for at in range(topics)]
+    desk["shifts"] = [{**shift, "people": 30, "skills": skills} for shift in desk["shifts"]]
+    desk["regions"] = [
+        {**desk["regions"][at % 3], "name": f"r{at}", "tickets_per_week": tickets_per_week}
+        for at in range(regions)
+    ]
+    desk["topics"] = [{**desk["topics"][1], "skill": skill} for skill in skills]
+    return desk
+
+
+# Listing people singly costs little more than listing them by shift.
+plain = wide(30, 20, 1)
+story = "story 2 --months 24 --policy local-owner"
+expect_as_quick("a story of 150 shifts", listed_singly(plain), plain, story)
