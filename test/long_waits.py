@@ -8,6 +8,7 @@ from datetime import date, timedelta
 from pathlib import Path
 
 EXAMPLES = Path(__file__).parent.parent / "examples"
+POLICIES = ("one-owner", "local-owner", "rescue", "follow-the-sun", "shared-queue")
 
 
 def example(name):
@@ -105,3 +106,11 @@ def wide(regions, topics, tickets_per_week):
 plain = wide(30, 20, 1)
 story = "story 2 --months 24 --policy local-owner"
 expect_as_quick("a story of 150 shifts", listed_singly(plain), plain, story)
+
+# That goes for every command and policy, on a quiet desk or a busy one, whatever it has many of.
+stories = [f"story 2 --months 6 --policy {policy}" for policy in POLICIES]
+for regions, topics, tickets_per_week in ((30, 20, 10), (100, 1, 1), (1, 100, 50)):
+    plain = wide(regions, topics, tickets_per_week)
+    for command in ["compare --runs 1", "tickets", *stories]:
+        label = f"{command}, with {regions} regions and {topics} topics"
+        expect_as_quick(label, listed_singly(plain), plain, command)
