@@ -290,8 +290,15 @@ pub fn Schedule.spans_in(self, period: Span) -> List<Span> {
   spans
 }
 
-pub fn Schedule.minutes_shared(self, other: Schedule, period: Span) -> Int {
-  @spans_in(period).sum(span => other.minutes_in(span))
+// The minutes that are in both lists, each of which is in order as `spans_in` gives it.
+pub fn minutes_shared(ours: [Span], theirs: [Span]) -> Int {
+  var total = 0, our = 0, their = 0
+  while our < ours.size and their < theirs.size {
+    total += ours[our].overlap(theirs[their])
+    if ours[our].end < theirs[their].end { our += 1 } else { their += 1 }
+  }
+
+  total
 }
 
 // A century, which keeps a leap past the calendar's end within the range of a Moment.

@@ -1,6 +1,6 @@
 // The ownership policies, which differ in who gets a ticket first and when it waits for its owner.
-import ./calendar { Minute, Span }
-import ./desk { Desk, Region }
+import ./calendar { Minute, Span, minutes_shared }
+import ./desk { Desk }
 import ./staff { Person }
 
 pub table Policy | title: Str       | meaning: Str {
@@ -56,14 +56,25 @@ pub fn Policy.covers_for(self, desk: Desk, owner: Person, now: Minute) -> Bool {
     and shift.schedule.value.is_away(now)
 }
 
+// For each region, how many of its minutes each shift works on the desk. The calendar is slow, so
+// each schedule is only gone through once.
+pub fn shared_hours(desk: Desk, period: Span) -> List<List<Int>> {
+  on_desk = desk.shifts.map(shift => {
+    if shift.team == :desk { shift.schedule.value.spans_in(period) } else { [] }
+  })
+
+  desk.regions.map(region => {
+    writing = region.schedule.value.spans_in(period)
+    on_desk.map(working => minutes_shared(working, writing))
+  })
+}
+
 // The desk shifts with this skill that share at least half as much of the region's hours as the
 // best of them does. If none shares any, that's all of them.
-pub fn local_shifts(desk: Desk, region: Region, skill: Str, period: Span) -> List<Int> {
+pub fn local_shifts(desk: Desk, shared_by_shift: [Int], skill: Str) -> List<Int> {
   var overlaps = Map<Int, Int>()
   for index, shift in desk.shifts {
-    if shift.serves(:desk, skill) {
-      overlaps[index] = shift.schedule.value.minutes_shared(region.schedule.value, period)
-    }
+    if shift.serves(:desk, skill) { overlaps[index] = shared_by_shift[index] }
   }
 
   most = overlaps.values().max() else panic("some desk shift has each topic's skill")

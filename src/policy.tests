@@ -1,9 +1,12 @@
 import format { Flat }
+import ./desk { Region }
 import ./fixtures { days_off, example_desk, february, schedule }
 
 fn locals(region: Region, skill: Str) -> Text {
-  example = example_desk()
-  local_shifts(example, region, skill, february()).map(at => "{example.shifts[at].name}").join(" ")
+  example = Desk { ..example_desk(), regions: [region] }
+  local_shifts(example, shared_hours(example, february())[0], skill)
+    .map(at => "{example.shifts[at].name}")
+    .join(" ")
 }
 
 test "the local shifts are the nearest that have the skill" {
@@ -23,5 +26,5 @@ test "a region between two shifts has both, and one that meets none has all" {
 test "a shift is local by the hours that its holidays leave" {
   var resting = example_desk()
   resting.shifts[0].schedule.value.holidays = days_off(["2027-02-02..2027-02-28"])
-  expect local_shifts(resting, resting.regions[0], "api", february()) == [1]
+  expect local_shifts(resting, shared_hours(resting, february())[0], "api") == [1]
 }

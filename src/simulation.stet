@@ -2,7 +2,7 @@
 import ./business_hours { BusinessHours }
 import ./calendar { Minute, Span, end_of_time }
 import ./desk { Desk, Invalid, Shift, Team }
-import ./policy { Policy, local_shifts }
+import ./policy { Policy, local_shifts, shared_hours }
 import ./staff { Person, PersonId, is_cover }
 import ./ticket { Ticket }
 import ./workload { Script }
@@ -104,7 +104,7 @@ spec fn is_in_hand(ticket: Ticket, person: Person, since: Minute, now: Minute) -
 type Simulation {
   desk: Desk,
   policy: Policy,
-  period: Span,
+  shared_hours: List<List<Int>>,  // By region and shift, under local-owner alone.
   now: Minute,
   tickets: List<Ticket>,
   unresolved: Int,
@@ -200,7 +200,7 @@ pub fn play(desk: Desk, policy: Policy, period: Span, scripts: [Script]) -> List
   var simulation = Simulation {
     desk,
     policy,
-    period,
+    shared_hours: if policy == :local_owner { shared_hours(desk, period) } else { [] },
     now: period.start,
     tickets: scripts.map(script => Ticket(desk, script)),
     unresolved: scripts.size,
@@ -465,7 +465,7 @@ fn Simulation.takers(self, route: Route) -> List<PersonId> {
     }
     :anyone(team, topic) => @qualified(team, topic)
     :local(region, topic) => {
-      shifts = local_shifts(@desk, @desk.regions[region], @desk.topics[topic].skill, @period)
+      shifts = local_shifts(@desk, @shared_hours[region], @desk.topics[topic].skill)
       @qualified(:desk, topic).filter(id => shifts.has(@workers[id].person.shift))
     }
   }
