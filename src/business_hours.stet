@@ -31,6 +31,9 @@ pub fn BusinessHours.minutes_in(edit self, span: Span) -> Int {
   require span.start >= @origin
   claim result == @schedule.working_minutes(span.start, span.end)
 
+  edit latest = @eras[@eras.size - 1].listing
+  if latest.is_near(span) { return latest.minutes_in(span) }
+
   proof calendar.working_minutes_add_up(@schedule, @origin, span.start, span.end)
   earlier = @minutes_before(span.start)
   @minutes_before(span.end) - earlier
@@ -43,6 +46,9 @@ pub fn BusinessHours.last_within(edit self, from: Minute, minutes: Int) -> Minut
   claim every end in from..=end_of_time {
     (end <= result) == (@schedule.working_minutes(from, end) <= minutes)
   }
+
+  edit latest = @eras[@eras.size - 1].listing
+  if latest.is_near(Span { start: from, end: from }) { return latest.last_within(from, minutes) }
 
   total = @minutes_before(from) + minutes
   at = @eras.partition_point(one => one.before <= total) - 1
@@ -67,7 +73,7 @@ fn BusinessHours.minutes_before(edit self, minute: Minute) -> Int {
   edit era = @eras[at]
   since = Span { start: era.listing.origin, end: minute }
   proof calendar.working_minutes_add_up(@schedule, @origin, since.start, minute)
-  if era.listing.is_near(minute) { return era.before + era.listing.minutes_in(since) }
+  if era.listing.is_near(since) { return era.before + era.listing.minutes_in(since) }
 
   before = era.before + @schedule.minutes_in(since)
   @eras.insert(at + 1, Era { before, listing: Listing(@schedule, minute) })

@@ -227,8 +227,10 @@ pub fn Schedule.next_span(self, from: Minute) -> Span {
   // A run that has to wait this long can't finish.
   if from >= end_of_time { fail OffCalendar {} }
 
-  // Yesterday's hours may run past midnight, and the day before's too if the clocks skip their end.
-  var date = @zone.rules.to_local(moment_of(from)).date.plus_days(-2) else fail OffCalendar {}
+  // Hours may run past midnight, and into one more day if the clocks skip their end.
+  days_back = if @hours.is_overnight() { 2 } else { 1 }
+  var date = @zone.rules.to_local(moment_of(from)).date.plus_days(-days_back)
+    else fail OffCalendar {}
   loop {
     date = @holidays.skip(date) else return Span { start: end_of_time, end: end_of_time }
     next_date = date.plus_days(1) else fail OffCalendar {}

@@ -58,7 +58,8 @@ const odd_clock_changes = [
 
 test "a minute is worked or not, wherever the search for it begins" {
   (name, change) = each(odd_clock_changes)
-  hours = each("23:30-23:30", "00:00-24:00", "00:30-02:15", "22:00-06:00", "02:30-02:15")
+  hours =
+    each("23:30-23:30", "00:00-24:00", "00:30-02:15", "22:00-06:00", "02:30-02:15", "20:00-23:45")
   working = schedule(name, each("thu", "fri", "sat", "sun", "mon-sun"), hours)
   period = Span { start: utc(change) - minutes_per_day, end: utc(change) + minutes_per_day }
   spans = working.spans_in(period)

@@ -69,9 +69,9 @@ pub fn Listing.last_within(edit self, from: Minute, minutes: Int) -> Minute {
   }
 }
 
-// Whether listing up to this minute would be about as quick as starting a new listing there.
-pub fn Listing.is_near(self, minute: Minute) -> Bool {
-  @is_listed_through(minute - max_days_listed * minutes_per_day)
+// Whether listing this span would be about as quick as starting a new listing at its end.
+pub fn Listing.is_near(self, span: Span) -> Bool {
+  @origin <= span.start and @is_listed_through(span.end - max_days_listed * minutes_per_day)
 }
 
 fn Listing.is_listed_through(self, minute: Minute) -> Bool {

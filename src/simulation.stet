@@ -258,14 +258,18 @@ fn Simulation.next_event(self) -> Minute {
   claim every worker in @workers { worker.job is none or result <= worker.person.workday.end }
 
   var next = if @incoming.peek() is some((at, _)) { at } else { end_of_time }
-  if @workers.any(worker => worker.job is not none) {
-    for worker in @workers { next = min(next, worker.next_event(@now)) }
-  } else {
-    // Nothing moves until a customer writes, or someone comes in who may take a waiting ticket.
-    for _, queue in @queues {
-      if queue.waiting.is_empty() { continue }
-      for id in queue.takers { next = min(next, @workers[id].person.workday.start) }
-    }
+  var next_at_work = end_of_time, is_idle = true
+  for worker in @workers {
+    next_at_work = min(next_at_work, worker.next_event(@now))
+    if worker.job is not none { is_idle = false }
+  }
+
+  if not is_idle or next <= next_at_work { return min(next, next_at_work) }
+
+  // Nothing moves until a customer writes, or someone comes in who may take a waiting ticket.
+  for _, queue in @queues {
+    if queue.waiting.is_empty() { continue }
+    for id in queue.takers { next = min(next, @workers[id].person.workday.start) }
   }
 
   next
@@ -474,9 +478,12 @@ fn Simulation.takers(self, route: Route) -> List<PersonId> {
 fn Simulation.shift_of(self, id: PersonId) -> read Shift { @desk.shifts[@workers[id].person.shift] }
 
 fn Simulation.qualified(self, team: Team, topic: Int) -> List<PersonId> {
-  @workers
-    .filter(worker => worker.person.is_qualified(team, @desk.topics[topic].skill))
-    .map(worker => worker.person.id)
+  skill = @desk.topics[topic].skill
+  @workers.filter_map(worker => if worker.person.is_qualified(team, skill) {
+    worker.person.id
+  } else {
+    none
+  })
 }
 
 // The queue with the ticket that's due soonest, of those that someone is free to take.
