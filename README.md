@@ -169,8 +169,10 @@ policies ignore cover.
 ## What's proved, and what's tested
 
 The proofs are about the tickets as they're played, for every desk, seed and policy. They stop short
-of the printed text, and they don't show that a run finishes or never panics. They also assume that
-the lookups that they rely on, such as whether someone is away, always give an answer.
+of the printed text, and they don't show that a run finishes or never panics. Five claims assume
+that a function they name returns: the time left on a promise, a topic's usual work, and the drawing,
+playing and adding up of a run. None assumes that of asking whether someone is away, which is proved
+to end without a panic.
 
 Proved:
 - **Whose minute it is.** Each minute from a ticket's opening to its latest move is charged to exactly

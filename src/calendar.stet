@@ -51,6 +51,10 @@ fn minute_of(moment: Moment) -> Minute {
 
 fn moment_of(minute: Minute) -> Moment { Moment.from_seconds(minute * 60) }
 
+// Whether a zone's clocks can be read at this minute, as they can for millennia around the
+// calendar.
+pub fn is_on_clock(minute: Minute) -> Bool { -9_000_000_000 <= minute <= 9_000_000_000 }
+
 pub type TimeZone { name: Text, rules: zone.Zone }
 
 pub TimeZone is Shown {
@@ -232,6 +236,8 @@ pub fn Schedule.next_span(self, from: Minute) -> Span {
   var date = @zone.rules.to_local(moment_of(from)).date.plus_days(-days_back)
     else fail OffCalendar {}
   loop {
+    decreases calendar_end - date.day_number()
+
     date = @holidays.skip(date) else return Span { start: end_of_time, end: end_of_time }
     next_date = date.plus_days(1) else fail OffCalendar {}
     if @days.has(date) {
@@ -252,6 +258,10 @@ pub fn Schedule.has(self, minute: Minute) -> Bool { @next_span(minute).start == 
 
 // Whether the minute is in time off in which a holiday dropped some hours.
 pub fn Schedule.is_away(self, minute: Minute) -> Bool {
+  // The simulation's claims ask this of any minute, so it has to answer, or else fail.
+  claim never panics
+  claim terminates
+
   // Nobody is away unless a holiday falls on a day of the week that they work.
   claim if succeeds and result {
     any date: time.Date {
@@ -259,16 +269,24 @@ pub fn Schedule.is_away(self, minute: Minute) -> Bool {
     }
   }
 
-  @is_nearest_dropped(minute, -1) or @is_nearest_dropped(minute, 1)
+  is_on_clock(minute) and (@is_nearest_dropped(minute, -1) or @is_nearest_dropped(minute, 1))
 }
 
 // Whether a holiday dropped the nearest minute of the usual hours, looking back (with a `step` of
 // -1) or ahead (with 1) from this one.
 fn Schedule.is_nearest_dropped(self, minute: Minute, step: Int) -> Bool {
+  require step == -1 or step == 1
+
   // As in `next_span`, hours can reach two days from their date.
   today = @zone.rules.to_local(moment_of(minute)).date
   var date = today.plus_days(-2 * step) else today
   loop {
+    decreases if step > 0 {
+      calendar_end - date.day_number()
+    } else {
+      date.day_number() - calendar_start
+    }
+
     if @usual_workday(date) is some(hours) {
       nearest = minute.clamp(hours.start, hours.end - 1)
       if (nearest - minute) * step >= 0 {

@@ -224,3 +224,8 @@ test "a long wait ends on the very minute that uses it up" {
   end = working.after_working(start, minutes)
   expect working.has(end - 1) and working.minutes_walked(Span { start, end }) == minutes
 }
+
+test "nobody is away at a minute that no clock can show" {
+  closed = schedule("UTC", "mon-fri", "09:00-17:00", ["0000-01-01..9999-12-31"])
+  expect not closed.is_away(each(Int.min_value(), end_of_time, Int.max_value()))
+}

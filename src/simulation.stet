@@ -435,7 +435,7 @@ fn Simulation.next_written_at(self, ticket: Ticket) -> Minute {
 
 fn Simulation.route_for(self, ticket: Ticket, team: Team, due: Minute) -> Route {
   proved require @has_current_workdays()
-  proved require identical(ticket.desk, @desk)
+  proved require identical(ticket.desk, @desk) and not ticket.is_resolved()
   require ticket.waiting_since() <= @now
   claim if succeeds and @policy.uses_cover() { result.may_hold(ticket, @now) }
 

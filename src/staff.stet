@@ -35,7 +35,11 @@ pub spec fn may_work(desk: Desk, id: PersonId, team: Team, skill: Name, minute: 
 pub spec fn is_away(desk: Desk, id: PersonId, minute: Minute) -> Bool {
   index = shift_of(desk.shifts, id) else return false
   shift = desk.shifts.get(index) else return false
-  shift.schedule.value.is_away(minute) returns true
+
+  // Asked in an `if`, this assumes nothing of the call. Otherwise every proof would assume it
+  // returns.
+  if shift.schedule.value.is_away(minute) returns true { return true }
+  false
 }
 
 // Whether the desk's file names this person's shift as the cover of the owner's.

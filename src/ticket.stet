@@ -95,12 +95,13 @@ pub fn Ticket.is_resolved(self) -> Bool { @ledger.turns.size == @script.steps.si
 // The step that an unresolved ticket is waiting for.
 pub fn Ticket.step(self) -> Step { @script.steps[@ledger.turns.size] }
 
-// The team that has to make the next move, or none if the customer has to.
+// The team that has to make the next move, or none if the customer has to or it's resolved.
 pub fn Ticket.team(self) -> Team? {
-  claim (result == :desk) == (@step().move is :reply | :escalate)
-  claim (result == :engineers) == (@step().move == :investigate)
+  claim (result == :desk) == (not @is_resolved() and @step().move is :reply | :escalate)
+  claim (result == :engineers) == (not @is_resolved() and @step().move == :investigate)
 
-  match @step().move.party {
+  step = try @script.steps.get(@ledger.turns.size)
+  match step.move.party {
     :customer => none
     :desk => :desk
     :engineers => :engineers
