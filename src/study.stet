@@ -2,7 +2,7 @@
 import cores
 import ./calendar { Span }
 import ./desk { Desk }
-import ./overload { Demand }
+import ./overload { Demand, effort_in }
 import ./policy { Policy }
 import ./simulation { is_full_play }
 import ./staff
@@ -148,6 +148,13 @@ fn Summary.new(desk: Desk, policy: Policy) -> Summary {
   }
 }
 
+// Each team is given the drawn effort of every ticket, and no more.
+spec fn adds_work(later: Demand, earlier: Demand, tickets: [Ticket]) -> Bool {
+  later.total(:desk) == earlier.total(:desk) + tickets.sum(one => effort_in(one.script, :desk))
+    and later.total(:engineers)
+      == earlier.total(:engineers) + tickets.sum(one => effort_in(one.script, :engineers))
+}
+
 fn Summary.add_run(edit self, study: Study, tickets: [Ticket]) {
   claim if succeeds {
     @by_run.last() is some(added)
@@ -156,6 +163,7 @@ fn Summary.add_run(edit self, study: Study, tickets: [Ticket]) {
   }
 
   claim if succeeds { @all.adds_to(old @all, tickets) }
+  claim if succeeds { adds_work(@demand, old @demand, tickets) }
 
   for index, shift in study.desk.shifts {
     @staffed_by_shift[index] += shift.people * shift.schedule.value.minutes_in(study.period)
@@ -166,6 +174,7 @@ fn Summary.add_run(edit self, study: Study, tickets: [Ticket]) {
   for at, ticket in tickets {
     invariant run.lives == lives_of(tickets[..at])
     invariant @all.adds_to(old @all, tickets[..at])
+    invariant adds_work(@demand, old @demand, tickets[..at])
 
     run.add(ticket)
     @all.add(ticket)
