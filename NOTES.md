@@ -1,8 +1,7 @@
 # Notes
 
 ## Open questions about the spec
-- Should a `cover` that lacks some of its shift's skills be refused? Here it's accepted, and by
-  rule 4 a ticket that needs such a skill waits for its owner.
+None.
 
 ## Rules that must always hold
 1. Every minute of a ticket's life, nights and holidays included, belongs to exactly one party: the
@@ -20,6 +19,9 @@
    were away, and only to someone in their shift's cover. Someone is away for the whole of any time
    off in which a holiday dropped some of their hours.
 9. Cover changes nothing under the other three policies, and costs a file without it no time.
+10. A team with more work than hours is always warned of.
+11. Years in which no ticket can move add no noticeable wait.
+12. Listing people one to a shift costs little more time than listing them together.
 
 ## Other rules that a user would notice
 - A party's waiting includes the time that it spends working on the ticket. Days are 24 hours.
@@ -53,10 +55,15 @@
 - Hours that run past midnight belong to the day on which they start. A local time that happens twice
   means the first, and one that's skipped moves forward with the clocks.
 - "Time spent busy" covers only the months of new tickets. Above 95%, the report warns of it.
+- Work that exactly fills the hours isn't too much. The two are compared in minutes, so a warning may
+  show the same number of hours twice. The desk's warnings come before the engineers'.
 - A business promise in weeks or years is refused like one in days, and so is `0d4h`.
 - A holiday that runs to `9999-12-31` never ends. If a ticket waits for a shift or a region whose
   holidays never end, and nobody else may take it, the run is refused. The message names the first
   policy that can't finish, and one such shift or region.
+- `business_hours` are accepted even if no priority has a business clock.
+- A `cover` that lacks some of its shift's skills is accepted. A ticket that needs one waits for its
+  owner.
 - A ticket that has gone to the cover stays open to them until someone takes it, even once its owner
   is back.
 - If the cover is away too, a ticket waits for them or its owner. It doesn't go on to the cover's own

@@ -69,6 +69,10 @@ If you suspect one, try more `--months`, and see whether the waits and the backl
 | `follow-the-sun` | Its owner while they're on shift. Otherwise it's handed on, even half done. |
 | `shared-queue` | Its owner if they're free, and otherwise anyone who is. |
 
+A shift is local if it shares at least half as many of the region's hours as the best one does. So a
+weekend or part-time shift may not count as local, even in the customer's own zone, and `local-owner`
+then gives it none of that region's new tickets.
+
 An escalated ticket has an owner among the engineers too, under the same policy.
 
 Once `rescue` or `follow-the-sun` has let a ticket go, it isn't kept for its owner, even if they come
@@ -126,6 +130,9 @@ on a holiday are dropped whole, even past midnight, and those from the day befor
 - A region's customers don't answer or reopen in them. Tickets that would have opened then are left
   out, and the numbering closes up. The others are drawn as without the holidays, so you can compare
   the two runs.
+- A holiday that runs to `9999-12-31` never ends. If a ticket has to wait for it, the command is
+  refused, and names the policy and the shift or region. One policy that can't finish stops `compare`
+  and `tickets`, though `story` still works under the others.
 
 **`"clock": "business"`** makes a priority's three promises count only business hours. Those are the
 region's schedule, less its holidays, unless it has **`business_hours`**: a complete schedule that
@@ -196,6 +203,11 @@ Proved:
 - **When a shift is at work.** That's only in its local hours, and only if they start on one of its
   days that isn't a holiday. A local time that happens twice means the first (in the years 1 to 9998).
   The zones' rules are taken on trust from the time zone library.
+- **How many hours a schedule has.** Counting them by whole weeks, even across centuries, gives just
+  the number of its working minutes.
+- **Too much work.** Adding a run to a policy's totals gives each team the drawn effort of its moves
+  on every ticket. A team is found to have too much exactly when that's more than its shifts' hours.
+  Adding up those hours by people and runs, judging each topic and printing the lines are only tested.
 - **Where a ticket is.** It's never worked on by two people at once, or both worked on and waiting, and
   an unresolved one is never lost.
 - **A fair comparison.** A run that finishes has just the tickets that were drawn for its seed and
@@ -208,7 +220,8 @@ Checked at run time, where a failure would stop the program:
 - A conversation ends with a reply, and no move is dated before the one that it follows.
 - Time never runs backward, and no ticket is queued before its wait began.
 - Nobody works on a step for longer than it needs.
-- The program's own sorted lists of holidays and business hours are in order.
+- The program's own sorted lists of holidays and business hours are in order, and workdays start in
+  the order of their dates.
 
 Only tested:
 - Which ticket is taken first, which person each policy picks, when each move is made, and what
@@ -218,6 +231,8 @@ Only tested:
 - That cover changes nothing under the other three policies. It's only proved that they never put a
   ticket in the cover's queue. They may still hand it to the same people, by their own rules.
 - That runs finish, even on a swamped desk, in a time that grows in step with their months.
+- That empty years, people listed singly and huge promises add little time, and whom a refusal names
+  for endless holidays.
 - That nobody works on two tickets at once.
 - That none of a shift's or a customer's hours are left out, and what a local time means when the
   clocks skip it.

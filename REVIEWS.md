@@ -1,5 +1,8 @@
 # Reviews
 
+The bugs below have since been fixed, and the owner has settled the questions. README.md and NOTES.md
+say what holds today.
+
 ## 2027-01-08, at c937fb8 (after holiday cover)
 
 One bug was found, in speed. No wrong figure and no panic were found.
