@@ -240,6 +240,9 @@ pub fn Schedule.next_span(self, from: Minute) -> Span {
 
     date = @holidays.skip(date) else return Span { start: end_of_time, end: end_of_time }
     next_date = date.plus_days(1) else fail OffCalendar {}
+
+    // Without this step, the proof that the loop ends needs a long search.
+    prove next_date.day_number() == date.day_number() + 1
     if @days.has(date) {
       end = @zone.minute_at(if @hours.is_overnight() { next_date } else { date }, @hours.to)
 

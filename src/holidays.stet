@@ -77,7 +77,7 @@ pub fn Holidays.next_day_in(self, day: Int) -> Int {
 // The first date, from this one on, that isn't a holiday. There's none if they end the calendar.
 pub fn Holidays.skip(self, date: time.Date) -> time.Date? {
   claim (result == date) == not @has(date)
-  claim if result is some(next) { not @has(next) }
+  claim if result is some(next) { not @has(next) and next.day_number() >= date.day_number() }
 
   if @is_empty() { return date }
 
