@@ -34,7 +34,6 @@ pub fn BusinessHours.minutes_in(edit self, span: Span) -> Int {
   edit latest = @eras[@eras.size - 1].listing
   if latest.is_near(span) { return latest.minutes_in(span) }
 
-  proof calendar.working_minutes_add_up(@schedule, @origin, span.start, span.end)
   earlier = @minutes_before(span.start)
   @minutes_before(span.end) - earlier
 }

@@ -258,8 +258,6 @@ fn Counter.add_next_workday(edit self) {
     proof workday_adds_up(@schedule, @day, added.start, added.end, @span.start, @span.end)
     @total += added.overlap(@span)
     @last = Span { start: hours.start, end: added.end }
-  } else {
-    proof workday_adds_up(@schedule, @day, @span.end, @span.end, @span.start, @span.end)
   }
 
   @day += 1
@@ -268,13 +266,6 @@ fn Counter.add_next_workday(edit self) {
 proof fn weekly_rank_steps(week: RangeSet, minute: Int) {
   claim weekly_rank(week, minute + 1) - weekly_rank(week, minute)
     == Int(week.has(minute.floor_mod(minutes_per_week)))
-
-  spec at = minute.floor_mod(minutes_per_week)
-  prove week.members_in(0, at + 1) == week.members_in(0, at) + Int(week.has(at))
-  prove week.members_in(0, 0) == 0
-  prove weekly_rank(week, minute + 1) - weekly_rank(week, minute) == Int(week.has(at)) by {
-    cases at == minutes_per_week - 1
-  }
 }
 
 proof fn plain_days_are_weekly(
@@ -295,26 +286,8 @@ proof fn plain_days_are_weekly(
         and week.has((minute - opens).floor_mod(minutes_per_week)))
 
   spec day = (minute - opens).floor_div(minutes_per_day)
-  spec is_open = schedule.works_on(day)
-    and (minute - opens).floor_mod(minutes_per_day) < schedule.hours.minutes()
-  spec at = (minute - opens).floor_mod(minutes_per_week)
-  prove 0 < schedule.hours.minutes() <= minutes_per_day
-  prove (at / minutes_per_day + 3).floor_mod(7) == (day + 3).floor_mod(7)
-  prove at % minutes_per_day == (minute - opens).floor_mod(minutes_per_day)
-  prove week.has(at) == is_open
-  prove every date: time.Date {
-    if first <= date.day_number() < until {
-      schedule.workday_has(date, minute) == (date.day_number() == day and is_open)
-    }
-  }
 
-  if first <= day < until {
-    time.date_round_trip_from_day(day)
-    prove schedule.workday_has(time.Date.from_day_number(day), minute) == is_open
-  }
-
-  prove schedule.is_worked_before(until, minute)
-    == (schedule.is_worked_before(first, minute) or first <= day < until and is_open)
+  if first <= day < until { time.date_round_trip_from_day(day) }
 }
 
 proof fn plain_days_add_up(
@@ -367,13 +340,6 @@ proof fn next_day_is_worked(schedule: Schedule, date: time.Date) {
     schedule.is_worked_before(date.day_number() + 1, minute)
       == (schedule.is_worked_before(date.day_number(), minute)
         or schedule.workday_has(date, minute))
-  }
-
-  prove every other: time.Date {
-    if other.day_number() == date.day_number() { other == date }
-  } by {
-    time.epoch_day_round_trip(other)
-    time.epoch_day_round_trip(date)
   }
 }
 
