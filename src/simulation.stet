@@ -15,12 +15,6 @@ type Worker { person: Person, job: Job? = none, free_since: Minute }
 
 fn Worker.is_free(self, now: Minute) -> Bool { @job is none and @person.is_on_shift(now) }
 
-fn Worker.next_event(self, now: Minute) -> Minute {
-  workday = @person.workday
-  if now < workday.start { return workday.start }
-  if @job is some(job) { min(job.done_at, workday.end) } else { workday.end }
-}
-
 type Route =
   | owner(PersonId)
   | owner_or_cover(owner: PersonId, topic: Int)
@@ -258,13 +252,19 @@ fn Simulation.next_event(self) -> Minute {
   claim every worker in @workers { worker.job is none or result <= worker.person.workday.end }
 
   var next = if @incoming.peek() is some((at, _)) { at } else { end_of_time }
-  var next_at_work = end_of_time, is_idle = true
+  var job_ends = end_of_time, someone_comes_in = end_of_time
   for worker in @workers {
-    next_at_work = min(next_at_work, worker.next_event(@now))
-    if worker.job is not none { is_idle = false }
+    // Someone who's free on shift has no ticket waiting for them, so their going home is no event.
+    workday = worker.person.workday
+    if worker.job is some(job) {
+      job_ends = min(job_ends, min(job.done_at, workday.end))
+    } else if @now < workday.start {
+      someone_comes_in = min(someone_comes_in, workday.start)
+    }
   }
 
-  if not is_idle or next <= next_at_work { return min(next, next_at_work) }
+  next = min(next, job_ends)
+  if job_ends < end_of_time or next <= someone_comes_in { return min(next, someone_comes_in) }
 
   // Nothing moves until a customer writes, or someone comes in who may take a waiting ticket.
   for _, queue in @queues {
