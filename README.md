@@ -137,7 +137,8 @@ on a holiday are dropped whole, even past midnight, and those from the day befor
 **`"clock": "business"`** makes a priority's three promises count only business hours. Those are the
 region's schedule, less its holidays, unless it has **`business_hours`**: a complete schedule that
 inherits nothing from the region, and affects only promises.
-- Write these promises in hours and minutes. `1d4h` is refused, since a day could mean 8 hours or 24.
+- Write these promises in hours and minutes. Days (even `0d4h`), weeks and years are refused, since a
+  day could mean 8 hours or 24.
 - `first_reply` and `next_reply` can be at most `9999h`, which is about five years of office hours.
   Use that to promise nothing. `resolution` has no limit, and can be left out.
 - If a promise is used up just at closing, a reply is on time up to the very minute of the next
