@@ -1,9 +1,7 @@
 // Turns weekly working hours on a local clock into stretches of real time.
-part counting
+part counting, schedule_text
 
-import json { Json }
 import time
-import tzdata
 import zone
 import ./holidays { Holidays }
 import ./range_set { RangeSet }
@@ -57,16 +55,6 @@ pub fn is_on_clock(minute: Minute) -> Bool { -9_000_000_000 <= minute <= 9_000_0
 
 pub type TimeZone { name: Text, rules: zone.Zone }
 
-pub TimeZone is Shown {
-  fn text(self) -> Text { @name }
-}
-
-pub TimeZone is FromText {
-  misfit = "must be a time zone, such as Europe/Dublin"
-
-  fn read(text: Str) -> TimeZone? { TimeZone { name: text, rules: try tzdata.load(text) } }
-}
-
 pub fn TimeZone.format(self, pattern: Str, minute: Minute) -> Text {
   @rules.format(pattern, moment_of(minute))
 }
@@ -97,58 +85,11 @@ type Weekday = mon | tue | wed | thu | fri | sat | sun
 
 pub type Days { worked: List<Weekday> } where worked.size > 0
 
-pub Days is Shown {
-  fn text(self) -> Text { @worked.map(day => day.name).join(",") }
-}
-
-pub Days is FromText {
-  misfit = "must be days of the week, such as mon-fri or sat,sun"
-
-  fn read(text: Str) -> Days? {
-    var worked = List<Weekday>()
-    for range in text.lower_ascii().split(',') {
-      (from, to) = range.cut('-')
-      first = Int(try Weekday.from_name(from.trim()))
-      last = Int(try Weekday.from_name((to else from).trim()))
-      for later in 0..=(last - first).floor_mod(7) {
-        worked.push_unique(Weekday.all[(first + later) % 7])
-      }
-    }
-
-    Days { worked }
-  }
-}
-
 fn Days.has(self, date: time.Date) -> Bool { @worked.has(Weekday.all[date.weekday() - 1]) }
 
 // Hours that don't end later than they start run into the next day.
 pub type Hours { from: time.TimeOfDay, to: time.TimeOfDay }
   where from.second == 0 and from.ms == 0 and to.second == 0 and to.ms == 0
-
-pub Hours is Shown {
-  fn text(self) -> Text { "{clock_text(@from)}-{clock_text(@to)}" }
-}
-
-pub Hours is FromText {
-  misfit = "must be hours of the day, such as 09:00-17:30"
-
-  fn read(text: Str) -> Hours? {
-    (from, to) = text.cut('-')
-    end = (try to).trim()
-    Hours {
-      from: try read_clock(from.trim()),
-      to: try read_clock(if end == "24:00" { "00:00" } else { end }),
-    }
-  }
-}
-
-fn clock_text(clock: time.TimeOfDay) -> Text {
-  "{clock.hour.zero_pad(2)}:{clock.minute.zero_pad(2)}"
-}
-
-fn read_clock(text: Str) -> time.TimeOfDay? {
-  if text.size == "HH:MM".size { time.TimeOfDay.parse(text) } else { none }
-}
 
 fn Hours.is_overnight(self) -> Bool { @to.ms_since_midnight() <= @from.ms_since_midnight() }
 
@@ -162,8 +103,6 @@ fn Hours.minutes(self) -> Int {
 
 // The hours start on each of the `days` that isn't a holiday.
 pub data Schedule { zone: TimeZone, days: Days, hours: Hours, holidays: Holidays = Holidays([]) }
-
-pub Schedule is Json
 
 // The working time in a week with no holiday, when the clocks don't change.
 pub fn Schedule.minutes_per_week(self) -> Int { @days.worked.size * @hours.minutes() }

@@ -75,22 +75,6 @@ test "months run from midnight UTC, and a short one ends on its last day" {
   expect months_from(first, 2) == between("2027-01-31 00:00", "2027-03-31 00:00")
 }
 
-test "days may wrap around the week, and hours may fill the day" {
-  expect "{schedule("UTC", "Sat-mon, wed,sun", "09:00-17:00").days}" == "sat,sun,mon,wed"
-  expect schedule("UTC", "mon-sun", "00:00-24:00").minutes_per_week() == 7 * 24 * 60
-}
-
-test "mistyped hours are refused" {
-  expect Hours.read(each("", "09:00", "9-17", "09:00-25:00", "24:00-08:00", "09:00:30-17:00"))
-    is none
-}
-
-test "mistyped days are refused" {
-  expect Days.read(each("", "mon-", "mon,,fri", "monday")) is none
-}
-
-expect TimeZone.read("Europe/Atlantis") is none
-
 test "the calendar's end is reported" {
   expect schedule("UTC", "mon", "09:00-17:00")
     .after_working(utc("9999-12-01 00:00"), 10_000) fails OffCalendar {}
