@@ -8,6 +8,10 @@ import ./range_set { RangeSet }
 
 pub const minutes_per_day = 24 * 60
 
+// Days are numbered from the start of 1970. These are the first of the years 0 and 10000.
+pub const calendar_start = -719_528
+pub const calendar_end = 2_932_897
+
 // A workday is within this many days of its date in UTC. The zone library allows an offset of over
 // a week, and hours may run into the next day.
 pub const max_days_apart = 9
@@ -59,6 +63,10 @@ pub fn TimeZone.format(self, pattern: Str, minute: Minute) -> Text {
   @rules.format(pattern, moment_of(minute))
 }
 
+fn TimeZone.day_at(self, minute: Minute) -> time.DayNumber {
+  @rules.to_local(moment_of(minute)).date.day_number()
+}
+
 spec fn TimeZone.shows(self, moment: Moment, date: time.Date, clock: time.TimeOfDay) -> Bool {
   moment.micros() + 1_000_000 * @rules.offset_at(moment).seconds == date.at(clock).micros()
 }
@@ -85,7 +93,8 @@ type Weekday = mon | tue | wed | thu | fri | sat | sun
 
 pub type Days { worked: List<Weekday> } where worked.size > 0
 
-fn Days.has(self, date: time.Date) -> Bool { @worked.has(Weekday.all[date.weekday() - 1]) }
+// Day 0 was a Thursday.
+fn Days.has(self, day: time.DayNumber) -> Bool { @worked.has(Weekday.all[(day + 3).floor_mod(7)]) }
 
 // Hours that don't end later than they start run into the next day.
 pub type Hours { from: time.TimeOfDay, to: time.TimeOfDay }
@@ -136,22 +145,28 @@ pub proof fn working_minutes_add_up(schedule: Schedule, start: Int, middle: Int,
     == schedule.working_minutes(start, middle) + schedule.working_minutes(middle, end)
 }
 
-// The hours that begin on this local date, if it has any.
-pub fn Schedule.workday(self, date: time.Date) -> Span? {
+// The hours that begin on this local day, if it has any.
+pub fn Schedule.workday(self, day: time.DayNumber) -> Span? {
   claim every minute: Minute {
-    @workday_has(date, minute) == (result is some(span) and span.start <= minute < span.end)
+    @workday_has(time.Date.from_day_number(day), minute)
+      == (result is some(span) and span.start <= minute < span.end)
   }
 
-  if @holidays.skip(date) == date { @usual_workday(date) } else { none }
+  if @holidays.is_holiday(day) { none } else { @usual_workday(day) }
 }
 
-// The same, as if there were no holidays.
-fn Schedule.usual_workday(self, date: time.Date) -> Span? {
-  if not @days.has(date) { return none }
+// The same as if there were no holidays, and only what's left of them at `from`.
+fn Schedule.usual_workday(self, day: time.DayNumber, from: Minute = Int.min_value()) -> Span? {
+  if not @days.has(day) { return none }
 
+  date = time.Date.from_day_number(day)
   next_date = try date.plus_days(1)
-  start = @zone.minute_at(date, @hours.from)
   end = @zone.minute_at(if @hours.is_overnight() { next_date } else { date }, @hours.to)
+
+  // Looking up a local time is slow, so a day that's over doesn't get its start looked up.
+  if end <= from { return none }
+
+  start = max(@zone.minute_at(date, @hours.from), from)
   if start < end { Span { start, end } } else { none }
 }
 
@@ -172,28 +187,17 @@ pub fn Schedule.next_span(self, from: Minute) -> Span {
 
   // Hours may run past midnight, and into one more day if the clocks skip their end.
   days_back = if @hours.is_overnight() { 2 } else { 1 }
-  var date = @zone.rules.to_local(moment_of(from)).date.plus_days(-days_back)
-    else fail OffCalendar {}
-  loop {
-    decreases calendar_end - date.day_number()
+  var day = @zone.day_at(from) - days_back
+  while calendar_start <= day < calendar_end {
+    decreases calendar_end - day
 
-    date = @holidays.skip(date) else return Span { start: end_of_time, end: end_of_time }
-    next_date = date.plus_days(1) else fail OffCalendar {}
-
-    // Without this step, the proof that the loop ends needs a long search.
-    prove next_date.day_number() == date.day_number() + 1
-    if @days.has(date) {
-      end = @zone.minute_at(if @hours.is_overnight() { next_date } else { date }, @hours.to)
-
-      // Looking up a local time is slow, so a day that's over doesn't get its start looked up.
-      if end > from {
-        start = max(@zone.minute_at(date, @hours.from), from)
-        if start < end { return Span { start, end } }
-      }
-    }
-
-    date = next_date
+    day = @holidays.next_non_holiday(day)
+    if day >= calendar_end { return Span { start: end_of_time, end: end_of_time } }
+    if @usual_workday(day, from) is some(span) { return span }
+    day += 1
   }
+
+  fail OffCalendar {}
 }
 
 pub fn Schedule.has(self, minute: Minute) -> Bool { @next_span(minute).start == minute }
@@ -220,25 +224,22 @@ fn Schedule.is_nearest_dropped(self, minute: Minute, step: Int) -> Bool {
   require step == -1 or step == 1
 
   // As in `next_span`, hours can reach two days from their date.
-  today = @zone.rules.to_local(moment_of(minute)).date
-  var date = today.plus_days(-2 * step) else today
-  loop {
-    decreases if step > 0 {
-      calendar_end - date.day_number()
-    } else {
-      date.day_number() - calendar_start
-    }
+  var day = (@zone.day_at(minute) - 2 * step).clamp(calendar_start, calendar_end - 1)
+  while calendar_start <= day < calendar_end {
+    decreases if step > 0 { calendar_end - day } else { day - calendar_start + 1 }
 
-    if @usual_workday(date) is some(hours) {
+    if @usual_workday(day) is some(hours) {
       nearest = minute.clamp(hours.start, hours.end - 1)
       if (nearest - minute) * step >= 0 {
         // When the clocks skip, another day's hours may overlap a holiday's.
-        return @holidays.skip(date) != date and not @has(nearest)
+        return @holidays.is_holiday(day) and not @has(nearest)
       }
     }
 
-    date = date.plus_days(step) else return false
+    day += step
   }
+
+  false
 }
 
 // The working time inside the period, in order.

@@ -6,11 +6,9 @@ const micros_per_minute = 60_000_000
 const micros_per_day = minutes_per_day * micros_per_minute
 const minutes_per_week = 7 * minutes_per_day
 
-// Days are numbered from the start of 1970. These are the first of the years 0, 1, 9999 and 10000.
-const calendar_start = -719_528
+// The numbers of these years' first days.
 const year_1 = -719_162
 const year_9999 = 2_932_532
-const calendar_end = 2_932_897
 
 pub fn Schedule.minutes_in(self, span: Span) -> Int {
   claim result == @working_minutes(span.start, span.end)
@@ -43,8 +41,8 @@ pub fn Schedule.minutes_in(self, span: Span) -> Int {
     opens = @hours.opens() + steady.minutes_behind()
     if counter.day < until and counter.last.end <= counter.day * minutes_per_day + opens {
       counter.add_plain_days(until, opens, week)
-    } else if @holidays.next_day_in(counter.day) > counter.day {
-      counter.skip_holidays(min(@holidays.next_day_in(counter.day), end_day))
+    } else if @holidays.is_holiday(counter.day) {
+      counter.skip_holidays(min(@holidays.next_non_holiday(counter.day), end_day))
     } else {
       counter.add_next_workday()
     }
@@ -163,7 +161,7 @@ fn Schedule.plain_until(self, day: time.DayNumber, steady: Steady) -> Int {
 
   closes = (@hours.opens() + @hours.minutes()) * micros_per_minute
   until = min((steady.end - closes).ceil_div(micros_per_day), year_9999 - 1)
-  if @holidays.next_day_off(day) is some(day_off) { min(until, day_off) } else { until }
+  if @holidays.next_holiday(day) is some(holiday) { min(until, holiday) } else { until }
 }
 
 // The working minutes of the first week of 1970, if each day's hours began at midnight UTC.
@@ -172,7 +170,7 @@ fn Schedule.plain_week(self) -> RangeSet {
 
   var week = RangeSet()
   for day in 0..7 {
-    if @days.has(time.Date.from_day_number(day)) {
+    if @days.has(day) {
       week.add(day * minutes_per_day, day * minutes_per_day + @hours.minutes())
     }
   }
@@ -247,11 +245,11 @@ fn Counter.skip_holidays(edit self, until: Int) {
 }
 
 fn Counter.add_next_workday(edit self) {
+  require calendar_start <= @day < calendar_end
   claim @day == old @day + 1
 
-  date = time.Date.from_day_number(@day)
-  proof next_day_is_worked(@schedule, date)
-  if @schedule.workday(date) is some(hours) {
+  proof next_day_is_worked(@schedule, time.Date.from_day_number(@day))
+  if @schedule.workday(@day) is some(hours) {
     if hours.start < @last.start { panic("workdays start in order") }
 
     added = Span { start: max(hours.start, @last.end), end: max(hours.end, @last.end) }

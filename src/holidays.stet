@@ -1,4 +1,4 @@
-// The local dates on which a schedule's hours don't start.
+// The local dates on which a schedule's hours don't start. They're looked up by their day numbers.
 import time
 import ./range_set { RangeSet }
 
@@ -54,8 +54,14 @@ pub fn Holidays.never_end(self) -> Bool {
 
 pub spec fn Holidays.has(self, date: time.Date) -> Bool { is_in_any(@listed, date.day_number()) }
 
-// The number of the first day, from this one on, that's a holiday.
-pub fn Holidays.next_day_off(self, day: Int) -> Int? {
+pub fn Holidays.is_holiday(self, day: Int) -> Bool {
+  claim result == is_in_any(@listed, day)
+
+  @next_non_holiday(day) > day
+}
+
+// The first day, from this one on, that's a holiday.
+pub fn Holidays.next_holiday(self, day: Int) -> Int? {
   claim every date: time.Date {
     if day <= date.day_number() and @has(date) {
       result is some(first) and first <= date.day_number()
@@ -65,23 +71,10 @@ pub fn Holidays.next_day_off(self, day: Int) -> Int? {
   @days.next_present(day)
 }
 
-// The same for a day that isn't one. It's past the calendar's end if they never end.
-pub fn Holidays.next_day_in(self, day: Int) -> Int {
-  claim every date: time.Date {
-    if day <= date.day_number() < result { @has(date) }
-  }
+// The first day, from this one on, that isn't. It's past the calendar's end if they never end.
+pub fn Holidays.next_non_holiday(self, day: Int) -> Int {
+  claim result >= day and not is_in_any(@listed, result)
+  claim every skipped in day..result { is_in_any(@listed, skipped) }
 
-  @days.next_absent(day)
-}
-
-// The first date, from this one on, that isn't a holiday. There's none if they end the calendar.
-pub fn Holidays.skip(self, date: time.Date) -> time.Date? {
-  claim (result == date) == not @has(date)
-  claim if result is some(next) { not @has(next) and next.day_number() >= date.day_number() }
-
-  if @is_empty() { return date }
-
-  day = date.day_number()
-  days_off = @days.next_absent(day) - day
-  if days_off == 0 { date } else { date.plus_days(days_off) }
+  if @is_empty() { day } else { @days.next_absent(day) }
 }

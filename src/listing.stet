@@ -1,7 +1,10 @@
 // Lists the minutes of a schedule. A ticket in a backlog may wait for years, so each workday is
 // looked up once and remembered, and a long wait is as quick to count as a short one.
 import time
-import ./calendar { Minute, Schedule, Span, end_of_time, max_days_apart, minutes_per_day }
+import ./calendar {
+  Minute, Schedule, Span, calendar_end, calendar_start, end_of_time, max_days_apart,
+  minutes_per_day,
+}
 import ./range_set { RangeSet }
 
 const max_days_listed = 100
@@ -10,7 +13,7 @@ pub type Listing {
   pub readonly schedule: Schedule,
   pub readonly origin: Minute,  // Nothing earlier can be counted.
   listed: RangeSet,
-  next_date: time.Date?,  // The first whose hours aren't listed yet, if any has more.
+  next_day: Int,  // The first whose hours aren't listed yet.
 }
   claim every minute: Minute {
     if @listed.has(minute) { @schedule.is_working(minute) }
@@ -18,7 +21,7 @@ pub type Listing {
   claim every date: time.Date {
     every minute: Minute {
       if minute >= @origin and @schedule.workday_has(date, minute) {
-        @listed.has(minute) or @next_date is some(next) and next.day_number() <= date.day_number()
+        @listed.has(minute) or @next_day <= date.day_number()
       }
     }
   }
@@ -29,16 +32,15 @@ pub type Listing {
 pub fn Listing.new(schedule: Schedule, origin: Minute) -> Listing {
   claim identical(result.schedule, schedule) and result.origin == origin
 
-  first_date = time.Date { year: 0, month: 1, day: 1 }
-  skipped = origin.floor_div(minutes_per_day) - max_days_apart - first_date.day_number()
-  Listing { schedule, origin, listed: RangeSet(), next_date: first_date.plus_days(max(skipped, 0)) }
+  next_day = max(origin.floor_div(minutes_per_day) - max_days_apart, calendar_start)
+  Listing { schedule, origin, listed: RangeSet(), next_day }
 }
 
 pub fn Listing.minutes_in(edit self, span: Span) -> Int {
   require span.start >= @origin
   claim result == @schedule.working_minutes(span.start, span.end)
 
-  while not @is_listed_through(span.end) { @list_next_date() }
+  while not @is_listed_through(span.end) { @list_next_day() }
   proof counts_are_right(self, span.start, span.end)
   @listed.count_in(span.start, span.end)
 }
@@ -65,7 +67,7 @@ pub fn Listing.last_within(edit self, from: Minute, minutes: Int) -> Minute {
       return last
     }
 
-    @list_next_date()
+    @list_next_day()
   }
 }
 
@@ -75,14 +77,12 @@ pub fn Listing.is_near(self, span: Span) -> Bool {
 }
 
 fn Listing.is_listed_through(self, minute: Minute) -> Bool {
-  next = @next_date else return true
-  next.day_number() > minute.floor_div(minutes_per_day) + max_days_apart
+  @next_day >= calendar_end or @next_day > minute.floor_div(minutes_per_day) + max_days_apart
 }
 
-fn Listing.list_next_date(edit self) {
-  date = @next_date else panic("some hours aren't listed yet")
-  if @schedule.workday(date) is some(span) { @listed.add(span.start, span.end) }
-  @next_date = if date.plus_days(1) is some(next) { @schedule.holidays.skip(next) } else { none }
+fn Listing.list_next_day(edit self) {
+  if @schedule.workday(@next_day) is some(span) { @listed.add(span.start, span.end) }
+  @next_day = @schedule.holidays.next_non_holiday(@next_day + 1)
 }
 
 proof fn counts_are_right(hours: Listing, start: Minute, end: Minute) {
