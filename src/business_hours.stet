@@ -1,5 +1,12 @@
 // Counts the minutes of a region's business hours. The years in which tickets move are listed by
 // workday, and any empty years between them are only counted.
+//
+// Three types have a `minutes_in`. They give the same answer, at different costs:
+// - Use Schedule's to count a span once. It keeps nothing, and goes by whole weeks.
+// - Use BusinessHours' to count many spans of one schedule, as the promise clock does. It picks
+//   between the other two.
+// - Listing's is only for BusinessHours. It keeps every workday since its origin, so it's the
+//   quickest for days that it has seen, and the slowest across empty years.
 import ./calendar { Minute, Schedule, Span, end_of_time }
 import ./listing { Listing }
 

@@ -7,14 +7,11 @@ import ./holidays { Holidays }
 import ./range_set { RangeSet }
 
 pub const minutes_per_day = 24 * 60
+const minutes_per_week = 7 * minutes_per_day
 
 // Days are numbered from the start of 1970. These are the first of the years 0 and 10000.
-pub const calendar_start = -719_528
-pub const calendar_end = 2_932_897
-
-// A workday is within this many days of its date in UTC. The zone library allows an offset of over
-// a week, and hours may run into the next day.
-pub const max_days_apart = 9
+const calendar_start = -719_528
+const calendar_end = 2_932_897
 
 // An instant, as minutes since the start of 1970 in UTC.
 pub type Minute = Int
@@ -110,11 +107,31 @@ fn Hours.minutes(self) -> Int {
   if @is_overnight() { apart + minutes_per_day } else { apart }
 }
 
+// How many days past their own the hours can reach, on the local clock. They may run past midnight,
+// and into one more day if the clocks skip their end. A search for one workday starts this far
+// away.
+fn Hours.days_reached(self) -> Int {
+  if @is_overnight() { 2 } else { 1 }
+}
+
+// The same in UTC, and in either direction, for any zone that the zone library could give. It
+// allows an offset of over a week. A count has to be proved to miss no workday, so it goes by this.
+const max_days_apart = 9
+
+// Only the days from `first_day_near` up to `end_day_near` can have hours that hold the minute.
+pub fn first_day_near(minute: Minute) -> Int {
+  max(minute.floor_div(minutes_per_day) - max_days_apart, calendar_start)
+}
+
+pub fn end_day_near(minute: Minute) -> Int {
+  min(minute.floor_div(minutes_per_day) + max_days_apart + 1, calendar_end)
+}
+
 // The hours start on each of the `days` that isn't a holiday.
 pub data Schedule { zone: TimeZone, days: Days, hours: Hours, holidays: Holidays = Holidays([]) }
 
 // The working time in a week with no holiday, when the clocks don't change.
-pub fn Schedule.minutes_per_week(self) -> Int { @days.worked.size * @hours.minutes() }
+pub fn Schedule.usual_weekly_minutes(self) -> Int { @days.worked.size * @hours.minutes() }
 
 // Whether the minute is in the hours that begin on this local date.
 pub spec fn Schedule.workday_has(self, date: time.Date, minute: Minute) -> Bool {
@@ -185,9 +202,7 @@ pub fn Schedule.next_span(self, from: Minute) -> Span {
   // A run that has to wait this long can't finish.
   if from >= end_of_time { fail OffCalendar {} }
 
-  // Hours may run past midnight, and into one more day if the clocks skip their end.
-  days_back = if @hours.is_overnight() { 2 } else { 1 }
-  var day = @zone.day_at(from) - days_back
+  var day = @zone.day_at(from) - @hours.days_reached()
   while calendar_start <= day < calendar_end {
     decreases calendar_end - day
 
@@ -223,8 +238,8 @@ pub fn Schedule.is_away(self, minute: Minute) -> Bool {
 fn Schedule.is_nearest_dropped(self, minute: Minute, step: Int) -> Bool {
   require step == -1 or step == 1
 
-  // As in `next_span`, hours can reach two days from their date.
-  var day = (@zone.day_at(minute) - 2 * step).clamp(calendar_start, calendar_end - 1)
+  farthest = @zone.day_at(minute) - step * @hours.days_reached()
+  var day = farthest.clamp(calendar_start, calendar_end - 1)
   while calendar_start <= day < calendar_end {
     decreases if step > 0 { calendar_end - day } else { day - calendar_start + 1 }
 

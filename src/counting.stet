@@ -4,17 +4,17 @@ part of calendar
 
 const micros_per_minute = 60_000_000
 const micros_per_day = minutes_per_day * micros_per_minute
-const minutes_per_week = 7 * minutes_per_day
 
 // The numbers of these years' first days.
 const year_1 = -719_162
 const year_9999 = 2_932_532
 
+// Counts from scratch on each call. business_hours.stet says when to use another `minutes_in`.
 pub fn Schedule.minutes_in(self, span: Span) -> Int {
   claim result == @working_minutes(span.start, span.end)
 
-  first_day = max(span.start.floor_div(minutes_per_day) - max_days_apart, calendar_start)
-  end_day = min(span.end.floor_div(minutes_per_day) + max_days_apart + 1, calendar_end)
+  first_day = first_day_near(span.start)
+  end_day = end_day_near(span.end)
   prove every minute in span.start..span.end {
     not @is_worked_before(first_day, minute)
       and @is_worked_before(end_day, minute) == @is_working(minute)

@@ -12,7 +12,7 @@ test "the example is read" {
   expect desk.priorities[0].promise()
     == Promise { first_reply: 60, next_reply: 240, resolution: 2880 }
   expect desk.priorities[2].promise().resolution is none
-  expect desk.regions[1].schedule.value.minutes_per_week() == 45 * 60
+  expect desk.regions[1].schedule.value.usual_weekly_minutes() == 45 * 60
 }
 
 test "a length is whole minutes" {

@@ -1,13 +1,13 @@
-// Lists the minutes of a schedule. A ticket in a backlog may wait for years, so each workday is
-// looked up once and remembered, and a long wait is as quick to count as a short one.
+// Lists the minutes of a schedule, for business_hours.stet. Each workday is looked up once and
+// remembered, so that a long wait in a backlog is as quick to count as a short one.
 import time
 import ./calendar {
-  Minute, Schedule, Span, calendar_end, calendar_start, end_of_time, max_days_apart,
-  minutes_per_day,
+  Minute, Schedule, Span, end_day_near, end_of_time, first_day_near, minutes_per_day,
 }
 import ./range_set { RangeSet }
 
-const max_days_listed = 100
+// Past a gap of about this many days, it's quicker to count the gap and start another listing.
+const longest_gap_days = 100
 
 pub type Listing {
   pub readonly schedule: Schedule,
@@ -32,8 +32,7 @@ pub type Listing {
 pub fn Listing.new(schedule: Schedule, origin: Minute) -> Listing {
   claim identical(result.schedule, schedule) and result.origin == origin
 
-  next_day = max(origin.floor_div(minutes_per_day) - max_days_apart, calendar_start)
-  Listing { schedule, origin, listed: RangeSet(), next_day }
+  Listing { schedule, origin, listed: RangeSet(), next_day: first_day_near(origin) }
 }
 
 pub fn Listing.minutes_in(edit self, span: Span) -> Int {
@@ -73,12 +72,10 @@ pub fn Listing.last_within(edit self, from: Minute, minutes: Int) -> Minute {
 
 // Whether listing this span would be about as quick as starting a new listing at its end.
 pub fn Listing.is_near(self, span: Span) -> Bool {
-  @origin <= span.start and @is_listed_through(span.end - max_days_listed * minutes_per_day)
+  @origin <= span.start and @is_listed_through(span.end - longest_gap_days * minutes_per_day)
 }
 
-fn Listing.is_listed_through(self, minute: Minute) -> Bool {
-  @next_day >= calendar_end or @next_day > minute.floor_div(minutes_per_day) + max_days_apart
-}
+fn Listing.is_listed_through(self, minute: Minute) -> Bool { @next_day >= end_day_near(minute) }
 
 fn Listing.list_next_day(edit self) {
   if @schedule.workday(@next_day) is some(span) { @listed.add(span.start, span.end) }

@@ -71,7 +71,7 @@ test "each priority, region and shift has the figure of its own tickets" {
         .sum(sitting => max(min(sitting.span.end, study.period.end) - sitting.span.start, 0))
 
       // Two Februaries are eight weeks, with no change of the clocks.
-      staffed = 8 * shift.people * shift.schedule.value.minutes_per_week()
+      staffed = 8 * shift.people * shift.schedule.value.usual_weekly_minutes()
       expect cells(report, shift.name)[column] == divided(100 * worked, staffed, 1) + "%"
     }
   }

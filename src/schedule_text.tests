@@ -2,7 +2,7 @@ import ./fixtures { schedule }
 
 test "days may wrap around the week, and hours may fill the day" {
   expect "{schedule("UTC", "Sat-mon, wed,sun", "09:00-17:00").days}" == "sat,sun,mon,wed"
-  expect schedule("UTC", "mon-sun", "00:00-24:00").minutes_per_week() == 7 * 24 * 60
+  expect schedule("UTC", "mon-sun", "00:00-24:00").usual_weekly_minutes() == 7 * 24 * 60
 }
 
 test "mistyped hours are refused" {

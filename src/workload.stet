@@ -41,7 +41,7 @@ pub fn draw(desk: Desk, period: Span, seed: Int, run: Int) -> List<Script> {
 // A Poisson process that only runs during the region's working hours, as if it had no holidays.
 fn draw_arrivals(edit rng: Rng, region: Region, period: Span) -> List<Minute> {
   schedule = Schedule { ..region.schedule.value, holidays: Holidays([]) }
-  mean_gap = F64(schedule.minutes_per_week()) / region.tickets_per_week
+  mean_gap = F64(schedule.usual_weekly_minutes()) / region.tickets_per_week
   var arrivals = List<Minute>()
   for span in schedule.spans_in(period) {
     var offset = mean_gap * exponential(edit rng)
