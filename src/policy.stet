@@ -21,39 +21,48 @@ pub Policy is FromText {
   fn read(text: Str) -> Policy? { Policy.all.first_where(policy => policy.title == text) }
 }
 
-// Whether a ticket that needs work waits for its owner, or goes to the shared queue. `start_by` is
-// when work has to start for a reply of the usual length to be on time.
-pub fn Policy.waits_for(self, owner: Person, now: Minute, start_by: Minute) -> Bool {
+// Whom a ticket that has an owner waits for.
+pub type Awaited = owner | owner_or_cover | anyone
+
+// Whom a ticket waits for, if it needs work from this owner now. `start_by` is when work has to
+// start for a reply of the usual length to be on time.
+pub fn Policy.waits_for(self, desk: Desk, owner: Person, now: Minute, start_by: Minute) -> Awaited {
   // A workday that's over can't say whether its owner is at work, or when they'll be back.
   proved require now < owner.workday.end
 
   match self {
-    :one_owner | :local_owner => true
-    :rescue => owner.is_on_shift(now) or owner.workday.start <= start_by
-    :follow_the_sun => owner.is_on_shift(now)
-    :shared_queue => false
+    :one_owner | :local_owner => if is_covered(desk, owner, now) { :owner_or_cover } else { :owner }
+    :rescue if owner.is_on_shift(now) or owner.workday.start <= start_by => :owner
+    :follow_the_sun if owner.is_on_shift(now) => :owner
+    :rescue | :follow_the_sun | :shared_queue => :anyone
   }
 }
 
-// If a ticket waits for its owner, so does any with more time to spare. The simulation relies on
-// this to leave an owner's whole queue alone.
-pub proof fn less_urgent_waits(policy: Policy, owner: Person, now: Minute, a: Minute, b: Minute) {
+// If a ticket waits for its owner alone, so does any with more time to spare. The simulation relies
+// on this to leave an owner's whole queue alone.
+pub proof fn less_urgent_waits(
+  policy: Policy,
+  desk: Desk,
+  owner: Person,
+  now: Minute,
+  a: Minute,
+  b: Minute,
+) {
   require now < owner.workday.end and a <= b
-  claim if policy.waits_for(owner, now, a) { policy.waits_for(owner, now, b) }
+  claim if policy.waits_for(desk, owner, now, a) returns :owner {
+    if policy.waits_for(desk, owner, now, b) returns awaited { awaited == :owner }
+  }
 }
 
 // The other policies have their own ways to let a ticket go, and ignore a shift's cover.
-pub fn Policy.uses_cover(self) -> Bool { self is :one_owner | :local_owner }
+pub spec fn Policy.uses_cover(self) -> Bool { self is :one_owner | :local_owner }
 
-// Whether a ticket that needs this owner now goes to their shift's cover.
-pub fn Policy.covers_for(self, desk: Desk, owner: Person, now: Minute) -> Bool {
+// Whether this owner is away, and their shift has a cover.
+fn is_covered(desk: Desk, owner: Person, now: Minute) -> Bool {
   shift = desk.shifts[owner.shift]
 
   // The calendar is slow, so it's asked last.
-  @uses_cover()
-    and shift.cover is not none
-    and not owner.is_on_shift(now)
-    and shift.schedule.value.is_away(now)
+  shift.cover is not none and not owner.is_on_shift(now) and shift.schedule.value.is_away(now)
 }
 
 // For each region, how many of its minutes each shift works on the desk. The calendar is slow, so

@@ -1,6 +1,7 @@
 import format { Flat }
 import ./desk { Region }
-import ./fixtures { days_off, example_desk, february, schedule }
+import ./fixtures { days_off, example_desk, february, schedule, small_desk, utc }
+import ./staff
 
 fn locals(region: Region, skill: Str) -> Text {
   example = Desk { ..example_desk(), regions: [region] }
@@ -27,4 +28,21 @@ test "a shift is local by the hours that its holidays leave" {
   var resting = example_desk()
   resting.shifts[0].schedule.value.holidays = days_off(["2027-02-02..2027-02-28"])
   expect local_shifts(resting, shared_hours(resting, february())[0], "api") == [1]
+}
+
+test "each policy says whom a ticket waits for, while its owner is at work, at home or away" {
+  var covered = small_desk()
+  covered.shifts[0].schedule.value.holidays = days_off(["2027-02-03"])
+  covered.shifts[0].cover = "West"
+
+  // East works until 08:00 each day, and there are 24 hours left to start the reply in.
+  (at, awaited) = each(
+    ("2027-02-01 07:00", [Awaited.owner, :owner, :owner, :owner, :anyone]),
+    ("2027-02-01 09:00", [Awaited.owner, :owner, :owner, :anyone, :anyone]),
+    ("2027-02-02 09:00", [Awaited.owner_or_cover, :owner_or_cover, :anyone, :anyone, :anyone]),
+  )
+
+  now = utc(at)
+  east = staff.hire(covered, now)[0]
+  expect Policy.all.map(policy => policy.waits_for(covered, east, now, now + 24 * 60)) == awaited
 }

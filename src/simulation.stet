@@ -351,8 +351,8 @@ fn Simulation.reconsider_queue(edit self, owner: PersonId) {
 
   // A backlog is too long to go through every evening, unless some of it might be let go.
   (soonest, _) = queue.waiting.peek() else return
-  all_wait = @policy.waits_for(person, @now, soonest - @desk.most_usual_work(person.team))
-  if all_wait and not @policy.covers_for(@desk, person, @now) { return }
+  start_by = soonest - @desk.most_usual_work(person.team)
+  if @policy.waits_for(@desk, person, @now, start_by) == :owner { return }
 
   waiting = replace(edit queue.waiting, Heap())
   for at, (_, id) in waiting.unordered() {
@@ -440,13 +440,13 @@ fn Simulation.route_for(self, ticket: Ticket, team: Team, due: Minute) -> Route 
   claim if succeeds and @policy.uses_cover() { result.may_hold(ticket, @now) }
 
   if ticket.owner() is some(owner) {
-    if @policy.covers_for(@desk, @workers[owner].person, @now) {
-      return :owner_or_cover(owner, ticket.script.topic)
-    }
-
     // A real desk can't know how long this step will take, so the policy only gets the average.
     start_by = due - @desk.topics[ticket.script.topic].usual_work(team)
-    if @policy.waits_for(@workers[owner].person, @now, start_by) { return :owner(owner) }
+    match @policy.waits_for(@desk, @workers[owner].person, @now, start_by) {
+      :owner => return :owner(owner)
+      :owner_or_cover => return :owner_or_cover(owner, ticket.script.topic)
+      :anyone => {}
+    }
   }
 
   if @policy == :local_owner and team == :desk {
