@@ -4,6 +4,7 @@ import io
 import system
 import ./calendar { OffCalendar }
 import ./desk { Count, Invalid }
+import ./endless_wait { EndlessWait }
 import ./export
 import ./policy { Policy }
 import ./report
@@ -80,6 +81,7 @@ fn main() -> u8 {
   output = output_of(command) catch e {
     return match e {
       Invalid(invalid) => report_error(1, invalid.message)
+      EndlessWait(wait) => report_error(1, wait.message())
       OffCalendar(reason) => report_error(1, "{reason}")
       io.Error(reason) => report_error(2, "{reason}")
     }

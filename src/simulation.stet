@@ -1,7 +1,8 @@
 // Plays tickets under one policy, jumping from each minute when something happens to the next.
 import ./business_hours { BusinessHours }
 import ./calendar { Minute, Span, end_of_time }
-import ./desk { Desk, Invalid, Shift, Team }
+import ./desk { Desk, Shift, Team }
+import ./endless_wait { EndlessWait }
 import ./policy { Policy, local_shifts, shared_hours }
 import ./staff { Person, PersonId, is_cover }
 import ./ticket { Ticket }
@@ -234,7 +235,10 @@ fn Simulation.run(edit self) {
 
     next = @next_event()
     if next < @now { panic("time never runs backward") }
-    if next == end_of_time { fail @endless_wait("shift", @awaited_shift().name) }
+    if next == end_of_time {
+      fail EndlessWait { policy: @policy, site: :shift, name: @awaited_shift().name }
+    }
+
     @now = next
 
     // Everyone's hours come first, since where a ticket goes next depends on its owner's.
@@ -251,22 +255,28 @@ fn Simulation.next_event(self) -> Minute {
   // Time never jumps over the end of the workday of someone who has a job.
   claim every worker in @workers { worker.job is none or result <= worker.person.workday.end }
 
-  var next = if @incoming.peek() is some((at, _)) { at } else { end_of_time }
-  var job_ends = end_of_time, someone_comes_in = end_of_time
-  for worker in @workers {
-    // Someone who's free on shift has no ticket waiting for them, so their going home is no event.
-    workday = worker.person.workday
-    if worker.job is some(job) {
-      job_ends = min(job_ends, min(job.done_at, workday.end))
-    } else if @now < workday.start {
-      someone_comes_in = min(someone_comes_in, workday.start)
-    }
-  }
+  customer_writes = if @incoming.peek() is some((at, _)) { at } else { end_of_time }
+  var next = customer_writes
+  for worker in @workers { next = min(next, worker.next_event(@now)) }
 
-  next = min(next, job_ends)
-  if job_ends < end_of_time or next <= someone_comes_in { return min(next, someone_comes_in) }
+  // Someone who comes in only matters if they may take a waiting ticket. It does no harm to stop
+  // for the others, except on an idle desk, which could then step through years of empty workdays.
+  // The queues are slow to go through, so that's only done when it could save such a stop.
+  is_idle_stop = next < customer_writes and @workers.all(worker => worker.job is none)
+  if is_idle_stop { min(customer_writes, @next_taker_in()) } else { next }
+}
 
-  // Nothing moves until a customer writes, or someone comes in who may take a waiting ticket.
+// When they next put a job down or come in. Someone who's free on shift has no ticket waiting for
+// them, so their going home is no event.
+fn Worker.next_event(self, now: Minute) -> Minute {
+  workday = @person.workday
+  if @job is some(job) { return min(job.done_at, workday.end) }
+  if now < workday.start { workday.start } else { end_of_time }
+}
+
+// On an idle desk, when someone next comes in who may take a waiting ticket.
+fn Simulation.next_taker_in(self) -> Minute {
+  var next = end_of_time
   for _, queue in @queues {
     if queue.waiting.is_empty() { continue }
     for id in queue.takers { next = min(next, @workers[id].person.workday.start) }
@@ -282,13 +292,6 @@ fn Simulation.awaited_shift(self) -> read Shift {
   }
 
   panic("an unresolved ticket is waiting somewhere")
-}
-
-fn Simulation.endless_wait(self, kind: Str, name: Str) -> Invalid {
-  Invalid {
-    message: "{@policy} can't finish: a ticket is waiting for {kind} \"{name}\", "
-      + "whose \"holidays\" never end",
-  }
 }
 
 // Ends the workdays that are over, and returns who has gone home.
@@ -428,7 +431,10 @@ fn Simulation.next_written_at(self, ticket: Ticket) -> Minute {
   region = @desk.regions[ticket.script.region]
   hours = region.schedule.value
   hours.after_working(@now, ticket.step().effort) catch e {
-    if hours.holidays.never_end() { fail @endless_wait("region", region.name) }
+    if hours.holidays.never_end() {
+      fail EndlessWait { policy: @policy, site: :region, name: region.name }
+    }
+
     fail e
   }
 }

@@ -153,7 +153,7 @@ test "a run is refused if a ticket waits for someone whose holidays never end" {
   policy = each(Policy.all)
   slow = script("2027-02-01 15:00", [(:reply, 30), (:answer, 120), (:reply, 5)])
   why = "{policy} can't finish: a ticket is waiting for {awaited}, whose \"holidays\" never end"
-  expect resolved_at(closed, policy, [slow]) fails Invalid { message } and message == why
+  expect resolved_at(closed, policy, [slow]) fails EndlessWait(wait) and wait.message() == why
 }
 
 test "holidays aren't blamed for an answer that outlasts the calendar" {
