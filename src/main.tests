@@ -1,17 +1,30 @@
 // These tests run the real main on a simulated machine.
+import json
 import server/scenarios { CommandResult, run_command, start_command }
+import ./desk_file {
+  DeskFile, Escalation, Priority, Region, Schedule, Shift, Topic, boston, business, denver, dublin,
+  file_of, leeds,
+}
 import ./fixtures { business_json, example_json, small_desk, small_json }
 
-fn with_tool(scene: fn()) {
-  scenarios.run(main, autostart: false, files: [("desk.json", small_json)], scene)
+fn with_tool(source: Str, scene: fn()) {
+  scenarios.run(main, autostart: false, files: [("desk.json", source)], scene)
 }
 
-fn refusal(exit_code: u8, message: Str) -> CommandResult {
-  CommandResult { exit_code, stderr: "desksim: {message}\n" }
+fn expect_result(described: DeskFile, command: Str, result: CommandResult) {
+  with_tool(json.encode(described), () => { expect run_command(command) == result })
+}
+
+fn expect_output(described: DeskFile, command: Str, stdout: Str) {
+  expect_result(described, command, CommandResult { exit_code: 0, stdout })
+}
+
+fn expect_refusal(described: DeskFile, command: Str, exit_code: u8, message: Str) {
+  expect_result(described, command, CommandResult { exit_code, stderr: "desksim: {message}\n" })
 }
 
 test "the same seed gives the same report, and another seed other figures" with scenarios {
-  with_tool(() => {
+  with_tool(small_json, () => {
     first = run_command("compare desk.json --months 1 --runs 2 --seed 4")
     expect first.exit_code == 0 and first.stderr == ""
     expect first.stdout.starts_with("2 runs of 28 days from 2027-02-01, with seed 4.")
@@ -23,25 +36,26 @@ test "the same seed gives the same report, and another seed other figures" with 
 
 test "every command plays the months, the seed and the run that it's given" with scenarios {
   study = Study(small_desk(), 2, 7)
-  with_tool(() => {
+
+  // The last ticket only exists with both months, and the next only with a third.
+  tickets = study.play(:rescue, 3)
+  options = "--months 2 --seed 7 --run 3 --policy rescue"
+  with_tool(small_json, () => {
     expect run_command("compare desk.json --months 2 --seed 7 --runs 3").stdout
       == report.render(study, study.compare(3))
     expect run_command("tickets desk.json --months 2 --seed 7 --run 3").stdout
       == export.render(study, 3)
-
-    // The last ticket only exists with both months, and the next only with a third.
-    tickets = study.play(:rescue, 3)
-    options = "--months 2 --seed 7 --run 3 --policy rescue"
     expect run_command("story desk.json {tickets.size} {options}").stdout
       == story.render(study, tickets[tickets.size - 1])
-    expect run_command("story desk.json {tickets.size + 1} {options}")
-      == refusal(1, "there's no ticket {tickets.size + 1}, as this run has {tickets.size}")
   })
+
+  missing = "there's no ticket {tickets.size + 1}, as this run has {tickets.size}"
+  expect_refusal(file_of(small_json), "story desk.json {tickets.size + 1} {options}", 1, missing)
 }
 
 test "with no options, the commands play three months of seed 1" with scenarios {
   study = Study(small_desk(), 3, 1)
-  with_tool(() => {
+  with_tool(small_json, () => {
     expect run_command("compare desk.json").stdout == report.render(study, study.compare(10))
     expect run_command("tickets desk.json").stdout == export.render(study, 1)
     for index, ticket in study.play(:one_owner, 1).first_items(10) {
@@ -51,7 +65,7 @@ test "with no options, the commands play three months of seed 1" with scenarios 
 }
 
 test "a ticket's story depends on the policy, but not how it opens" with scenarios {
-  with_tool(() => {
+  with_tool(small_json, () => {
     kept = run_command("story desk.json 1")
     expect kept.exit_code == 0 and not kept.stdout.contains("takes over")
     stories = List.filled_by(
@@ -60,69 +74,65 @@ test "a ticket's story depends on the policy, but not how it opens" with scenari
     )
     expect stories[0].lines()[3] == kept.stdout.lines()[3]
     expect stories.any(text => text.contains("takes over"))
-    expect run_command("story desk.json 1 --policy nobody").exit_code == 2
-
-    missing = run_command("story desk.json 5000")
-    expect missing.exit_code == 1 and missing.stderr.contains("there's no ticket 5000")
   })
+}
+
+test "a ticket that doesn't exist exits with 1" with scenarios {
+  count = Study(small_desk(), 3, 1).play(:one_owner, 1).size
+  missing = "there's no ticket 5000, as this run has {count}"
+  expect_refusal(file_of(small_json), "story desk.json 5000", 1, missing)
 }
 
 test "a wrong desk exits with 1" with scenarios {
-  with_tool(() => {
-    scenarios.write_file("bad.json", small_json.replace("Asia/Tokyo", "Tokyo"))
-    expect run_command("compare bad.json")
-      == refusal(1, `bad.json: "shifts[0].zone": must be a time zone, such as Europe/Dublin`)
-    expect run_command("compare desk.json --months 9223372036854775807")
-      == refusal(1, "the simulation doesn't fit in the years 0 to 9999")
-  })
+  described = DeskFile { shifts: [Shift { name: "East", zone: "Tokyo" }] }
+  why = `desk.json: "shifts[0].zone": must be a time zone, such as Europe/Dublin`
+  expect_refusal(described, "compare desk.json", 1, why)
+}
+
+test "months that outlast the calendar exit with 1" with scenarios {
+  why = "the simulation doesn't fit in the years 0 to 9999"
+  expect_refusal(DeskFile {}, "compare desk.json --months 9223372036854775807", 1, why)
 }
 
 test "a wrong command line or a missing file exits with 2" with scenarios {
-  with_tool(() => {
-    expect run_command("compare x") == refusal(2, `"x": no such file or folder`)
-    expect run_command("compare desk.json --runs 0").exit_code == 2
-    expect run_command("compare desk.json --months 0").exit_code == 2
-    expect run_command("--help").stdout.contains("usage")
-  })
+  policies = "one-owner, local-owner, rescue, follow-the-sun or shared-queue"
+  (command, why) = each(
+    ("compare x", `"x": no such file or folder`),
+    ("compare desk.json --runs 0", "--runs: must be at least 1 (see --help)"),
+    ("compare desk.json --months 0", "--months: must be at least 1 (see --help)"),
+    ("story desk.json 1 --policy nobody", "--policy must be {policies} (see --help)"),
+  )
+
+  expect_refusal(DeskFile {}, command, 2, why)
+}
+
+test "--help shows the usage" with scenarios {
+  with_tool(small_json, () => { expect run_command("--help").stdout.contains("usage") })
 }
 
 test "a reader that goes away ends the tool with 141" with scenarios {
-  with_tool(() => {
+  with_tool(small_json, () => {
     process = start_command("compare desk.json")
     process.close_output()
     expect process.wait_for_exit(1m) == 141
   })
 }
 
-fn expect_output(described: Str, command: Str, stdout: Str) {
-  with_tool(() => {
-    scenarios.write_file("desk.json", described)
-    expect run_command(command) == CommandResult { exit_code: 0, stdout }
-  })
-}
-
 test "a business story skips the holidays and the weekend between them" with scenarios {
-  described = """
-    \{"starts": "2027-03-15",
-     "shifts": [
-      \{"name": "London", "team": "desk", "people": 1, "skills": ["api"],
-       "zone": "Europe/London", "days": "mon-fri", "hours": "09:00-17:00",
-       "holidays": ["2027-03-26", "2027-03-29"]},
-      \{"name": "Leeds", "team": "engineers", "people": 1, "skills": ["api"],
-       "zone": "Europe/London", "days": "mon-fri", "hours": "09:00-17:00",
-       "holidays": ["2027-03-26", "2027-03-29"]}],
-     "regions": [
-      \{"name": "UK", "tickets_per_week": 3, "answers_in": "90m",
-       "zone": "Europe/London", "days": "mon-fri", "hours": "09:00-17:00",
-       "holidays": ["2027-03-26", "2027-03-29"]}],
-     "priorities": [
-      \{"name": "standard", "clock": "business", "first_reply": "4h", "next_reply": "8h",
-       "resolution": "40h"}],
-     "topics": [
-      \{"skill": "api", "replies": 2, "reply_effort": "30m",
-       "escalation": \{"percent": 50, "effort": "3h"}}],
-     "rereading": \{"base": "10m", "per_reply": "2m"}}
-    """
+  easter: List<Text> = ["2027-03-26", "2027-03-29"]
+  described = DeskFile {
+    starts: "2027-03-15",
+    shifts: [Shift { name: "London", zone: "Europe/London", holidays: easter }, leeds(easter)],
+    regions: [Region { tickets_per_week: 3.0, answers_in: "90m", holidays: easter }],
+    priorities: [business("4h", "8h", "40h")],
+    topics: [
+      Topic {
+        replies: 2,
+        reply_effort: "30m",
+        escalation: Escalation { percent: 50, effort: "3h" },
+      },
+    ],
+  }
 
   told = """
     From UK, about api, with priority standard. Times are in Europe/London.
@@ -151,20 +161,12 @@ test "a business story skips the holidays and the weekend between them" with sce
 }
 
 test "a reply in the night after a promise is used up at closing is on time" with scenarios {
-  described = """
-    \{"starts": "2027-02-01",
-     "shifts": [
-      \{"name": "Denver", "team": "desk", "people": 1, "skills": ["api"],
-       "zone": "America/Denver", "days": "mon-fri", "hours": "10:00-18:00"}],
-     "regions": [
-      \{"name": "UK", "tickets_per_week": 2, "answers_in": "90m",
-       "zone": "Europe/London", "days": "mon-fri", "hours": "09:00-17:00"}],
-     "priorities": [
-      \{"name": "standard", "clock": "business", "first_reply": "2h56m", "next_reply": "4h"}],
-     "topics": [
-      \{"skill": "api", "replies": 1, "reply_effort": "20m"}],
-     "rereading": \{"base": "10m", "per_reply": "2m"}}
-    """
+  described = DeskFile {
+    shifts: [Shift { ..denver(), hours: "10:00-18:00" }],
+    regions: [Region { tickets_per_week: 2.0, answers_in: "90m" }],
+    priorities: [business("2h56m", "4h")],
+    topics: [Topic { replies: 1, reply_effort: "20m" }],
+  }
 
   told = """
     From UK, about api, with priority standard. Times are in Europe/London.
@@ -184,27 +186,29 @@ test "a reply in the night after a promise is used up at closing is on time" wit
 }
 
 test "a region's own business hours decide how late a reply is" with scenarios {
-  described = """
-    \{"starts": "2027-02-01",
-     "shifts": [
-      \{"name": "Dublin", "team": "desk", "people": 1, "skills": ["api"],
-       "zone": "Europe/Dublin", "days": "mon-fri", "hours": "09:00-17:00",
-       "holidays": ["2027-02-08..2027-02-12"]},
-      \{"name": "Weekend", "team": "desk", "people": 1, "skills": ["api"],
-       "zone": "Europe/Dublin", "days": "sat", "hours": "09:00-17:00"}],
-     "regions": [
-      \{"name": "Asia", "tickets_per_week": 2, "answers_in": "90m",
-       "zone": "Asia/Tokyo", "days": "mon-fri", "hours": "09:00-17:00",
-       "holidays": ["2027-02-11"],
-       "business_hours": \{"zone": "America/New_York", "days": "sun-thu", "hours": "19:00-05:00",
-        "holidays": ["2027-02-09"]}}],
-     "priorities": [
-      \{"name": "standard", "clock": "business", "first_reply": "4h", "next_reply": "8h",
-       "resolution": "25h"}],
-     "topics": [
-      \{"skill": "api", "replies": 2, "reply_effort": "30m"}],
-     "rereading": \{"base": "10m", "per_reply": "2m"}}
-    """
+  asia = Region {
+    name: "Asia",
+    zone: "Asia/Tokyo",
+    tickets_per_week: 2.0,
+    answers_in: "90m",
+    holidays: ["2027-02-11"],
+    business_hours: Schedule {
+      zone: "America/New_York",
+      days: "sun-thu",
+      hours: "19:00-05:00",
+      holidays: ["2027-02-09"],
+    },
+  }
+
+  described = DeskFile {
+    shifts: [
+      dublin(["2027-02-08..2027-02-12"]),
+      Shift { ..dublin(), name: "Weekend", days: "sat" },
+    ],
+    regions: [asia],
+    priorities: [business("4h", "8h", "25h")],
+    topics: [Topic { replies: 2, reply_effort: "30m" }],
+  }
 
   told = """
     From Asia, about api, with priority standard. Times are in Asia/Tokyo.
@@ -227,23 +231,19 @@ test "a region's own business hours decide how late a reply is" with scenarios {
 }
 
 test "a business ticket is rescued from a holiday, but not from a weekend" with scenarios {
-  described = """
-    \{"starts": "2027-02-01",
-     "shifts": [
-      \{"name": "Dublin", "team": "desk", "people": 1, "skills": ["api"],
-       "zone": "Europe/Dublin", "days": "mon-fri", "hours": "09:00-17:00",
-       "holidays": ["2027-02-16..2027-02-19"]},
-      \{"name": "Denver", "team": "desk", "people": 1, "skills": ["api"],
-       "zone": "America/Denver", "days": "mon-fri", "hours": "09:00-17:00"}],
-     "regions": [
-      \{"name": "Americas", "tickets_per_week": 2, "answers_in": "90m",
-       "zone": "America/New_York", "days": "mon-fri", "hours": "09:00-17:00"}],
-     "priorities": [
-      \{"name": "standard", "clock": "business", "first_reply": "8h", "next_reply": "8h"}],
-     "topics": [
-      \{"skill": "api", "replies": 4, "reply_effort": "20m"}],
-     "rereading": \{"base": "10m", "per_reply": "2m"}}
-    """
+  described = DeskFile {
+    shifts: [dublin(["2027-02-16..2027-02-19"]), denver()],
+    regions: [
+      Region {
+        name: "Americas",
+        zone: "America/New_York",
+        tickets_per_week: 2.0,
+        answers_in: "90m",
+      },
+    ],
+    priorities: [business("8h", "8h")],
+    topics: [Topic { replies: 4, reply_effort: "20m" }],
+  }
 
   told = """
     From Americas, about api, with priority standard. Times are in America/New_York.
@@ -280,21 +280,20 @@ fn under_every_policy(rows: [Str]) -> Text {
 }
 
 test "a region's holidays leave tickets out, and the numbering closes up" with scenarios {
-  described = """
-    \{"starts": "2027-12-15",
-     "shifts": [
-      \{"name": "Dublin", "team": "desk", "people": 1, "skills": ["api"],
-       "zone": "Europe/Dublin", "days": "mon-fri", "hours": "09:00-17:00"}],
-     "regions": [
-      \{"name": "Europe", "tickets_per_week": 1.5, "answers_in": "90m",
-       "zone": "Europe/Berlin", "days": "mon-fri", "hours": "09:00-17:00",
-       "holidays": ["2028-01-06", "2027-12-24..2028-01-02", "2027-12-31", "2031-05-01"]}],
-     "priorities": [
-      \{"name": "normal", "first_reply": "4h", "next_reply": "12h"}],
-     "topics": [
-      \{"skill": "api", "replies": 6, "reply_effort": "30m"}],
-     "rereading": \{"base": "10m", "per_reply": "2m"}}
-    """
+  europe = Region {
+    name: "Europe",
+    zone: "Europe/Berlin",
+    tickets_per_week: 1.5,
+    answers_in: "90m",
+    holidays: ["2028-01-06", "2027-12-24..2028-01-02", "2027-12-31", "2031-05-01"],
+  }
+
+  described = DeskFile {
+    starts: "2027-12-15",
+    regions: [europe],
+    priorities: [Priority { name: "normal", next_reply: "12h" }],
+    topics: [Topic { replies: 6, reply_effort: "30m" }],
+  }
 
   listed = under_every_policy([
     "1,Europe,api,normal,2027-12-23T15:54+01:00,17324,16929,395,0,8,0,false,0,0,0,0",
@@ -306,22 +305,15 @@ test "a region's holidays leave tickets out, and the numbering closes up" with s
 }
 
 test "the reply that's due first is written first, across both kinds of clock" with scenarios {
-  described = """
-    \{"starts": "2027-02-01",
-     "shifts": [
-      \{"name": "Dublin", "team": "desk", "people": 1, "skills": ["api"],
-       "zone": "Europe/Dublin", "days": "mon-fri", "hours": "09:00-17:00",
-       "holidays": ["2027-02-01..2027-02-07"]}],
-     "regions": [
-      \{"name": "UK", "tickets_per_week": 1, "answers_in": "90m",
-       "zone": "Europe/London", "days": "mon-fri", "hours": "09:00-17:00"}],
-     "priorities": [
-      \{"name": "gold", "clock": "always", "first_reply": "3d", "next_reply": "3d"},
-      \{"name": "standard", "clock": "business", "first_reply": "40h", "next_reply": "40h"}],
-     "topics": [
-      \{"skill": "api", "replies": 1, "reply_effort": "30m"}],
-     "rereading": \{"base": "10m", "per_reply": "2m"}}
-    """
+  described = DeskFile {
+    shifts: [dublin(["2027-02-01..2027-02-07"])],
+    regions: [Region { tickets_per_week: 1.0, answers_in: "90m" }],
+    priorities: [
+      Priority { name: "gold", clock: "always", first_reply: "3d", next_reply: "3d" },
+      business("40h", "40h"),
+    ],
+    topics: [Topic { replies: 1, reply_effort: "30m" }],
+  }
 
   listed = under_every_policy([
     "1,UK,api,standard,2027-02-03T12:52+00:00,7008,0,7008,0,1,0,false,0,0,0,0",
@@ -333,90 +325,34 @@ test "the reply that's due first is written first, across both kinds of clock" w
   expect_output(described, "tickets desk.json --months 1 --seed 15", listed)
 }
 
-fn expect_refused(described: Str, command: Str, named: Str) {
-  with_tool(() => {
-    scenarios.write_file("desk.json", described)
-    refused = run_command(command)
-    expect refused.exit_code == 1 and refused.stdout == "" and refused.stderr.contains(named)
-  })
-}
-
 test "a business promise in days exits with 1" with scenarios {
-  described = """
-    \{"starts": "2027-02-01",
-     "shifts": [
-      \{"name": "Dublin", "team": "desk", "people": 1, "skills": ["api"],
-       "zone": "Europe/Dublin", "days": "mon-fri", "hours": "09:00-17:00"}],
-     "regions": [
-      \{"name": "UK", "tickets_per_week": 1, "answers_in": "90m",
-       "zone": "Europe/London", "days": "mon-fri", "hours": "09:00-17:00"}],
-     "priorities": [
-      \{"name": "standard", "clock": "business", "first_reply": "4h", "next_reply": "8h",
-       "resolution": "1d4h"}],
-     "topics": [
-      \{"skill": "api", "replies": 1, "reply_effort": "30m"}],
-     "rereading": \{"base": "10m", "per_reply": "2m"}}
-    """
-
-  expect_refused(described, "compare desk.json", "standard")
+  described = DeskFile { priorities: [business("4h", "8h", "1d4h")] }
+  why = `desk.json: write the business promises of priority "standard" in hours and minutes, `
+    + "since a day could mean 8 hours or 24"
+  expect_refusal(described, "compare desk.json", 1, why)
 }
 
 test "a range of holidays that ends before it starts exits with 1" with scenarios {
-  described = """
-    \{"starts": "2027-02-01",
-     "shifts": [
-      \{"name": "Dublin", "team": "desk", "people": 1, "skills": ["api"],
-       "zone": "Europe/Dublin", "days": "mon-fri", "hours": "09:00-17:00",
-       "holidays": ["2027-02-12..2027-02-08"]}],
-     "regions": [
-      \{"name": "UK", "tickets_per_week": 1, "answers_in": "90m",
-       "zone": "Europe/London", "days": "mon-fri", "hours": "09:00-17:00"}],
-     "priorities": [
-      \{"name": "standard", "clock": "business", "first_reply": "4h", "next_reply": "8h",
-       "resolution": "28h"}],
-     "topics": [
-      \{"skill": "api", "replies": 1, "reply_effort": "30m"}],
-     "rereading": \{"base": "10m", "per_reply": "2m"}}
-    """
-
-  expect_refused(described, "compare desk.json", "holidays")
-}
-
-// One person who works from 09:00 to 17:00 on weekdays. `more` has any further fields.
-fn weekday_shift(name: Str, team: Str, zone: Str, more: [Str] = []) -> Text {
-  """
-    \{"name": "{name}", "team": "{team}", "people": 1, "skills": ["api"], "zone": "{zone}",
-     "days": "mon-fri", "hours": "09:00-17:00"{more.map(field => ", {field}").join("")}}
-    """
-}
-
-fn dublin(more: [Str] = []) -> Text { weekday_shift("Dublin", "desk", "Europe/Dublin", more) }
-fn boston(more: [Str] = []) -> Text { weekday_shift("Boston", "desk", "America/New_York", more) }
-
-fn uk_desk(shifts: [Text], tickets_per_week: F64 = 4.0, topic: Str = `"replies": 3`) -> Text {
-  """
-    \{"starts": "2027-02-01",
-     "shifts": [{shifts.join(", ")}],
-     "regions": [
-      \{"name": "UK", "tickets_per_week": {tickets_per_week}, "answers_in": "3h",
-       "zone": "Europe/London", "days": "mon-fri", "hours": "09:00-17:00"}],
-     "priorities": [\{"name": "standard", "first_reply": "4h", "next_reply": "24h"}],
-     "topics": [\{"skill": "api", "reply_effort": "45m", {topic}}],
-     "rereading": \{"base": "10m", "per_reply": "2m"}}
-    """
+  described = DeskFile { shifts: [dublin(["2027-02-12..2027-02-08"])] }
+  why = `desk.json: "shifts[0].holidays[0]": must be a date, or a range of dates in order, `
+    + "such as 2027-12-24..2028-01-02"
+  expect_refusal(described, "compare desk.json", 1, why)
 }
 
 test "a cover that names no shift, itself or the other team exits with 1" with scenarios {
-  (cover, team) = each(("Bostn", "desk"), ("Dublin", "desk"), ("Boston", "engineers"))
-  described =
-    uk_desk([dublin(["\"cover\": \"{cover}\""]), weekday_shift("Boston", team, "America/New_York")])
+  (cover, team, mistake) = each(
+    ("Bostn", "desk", "no shift has that name"),
+    ("Dublin", "desk", "a shift can't cover for itself"),
+    ("Boston", "engineers", "that shift is in the other team"),
+  )
 
-  expect_refused(described, "compare desk.json", `the "cover" of shift "Dublin"`)
+  described = DeskFile { shifts: [dublin(cover: cover), Shift { ..boston(), team }] }
+  why = "desk.json: the \"cover\" of shift \"Dublin\" is \"{cover}\", but {mistake}"
+  expect_refusal(described, "compare desk.json", 1, why)
 }
 
 test "the cover takes a ticket that comes in on a holiday, and keeps it" with scenarios {
-  described =
-    uk_desk([dublin([`"cover": "Boston"`, `"holidays": ["2027-02-09..2027-02-10"]`]), boston()])
+  described = DeskFile { shifts: [dublin(["2027-02-09..2027-02-10"], cover: "Boston"), boston()] }
 
   told = """
     From UK, about api, with priority standard. Times are in Europe/London.
@@ -447,7 +383,7 @@ test "the cover takes a ticket that comes in on a holiday, and keeps it" with sc
 }
 
 test "a Monday holiday sends half-done work to the cover on Friday evening" with scenarios {
-  described = uk_desk([dublin([`"cover": "Boston"`, `"holidays": ["2027-02-08"]`]), boston()])
+  described = DeskFile { shifts: [dublin(["2027-02-08"], cover: "Boston"), boston()] }
 
   told = """
     From UK, about api, with priority standard. Times are in Europe/London.
@@ -477,8 +413,7 @@ test "a Monday holiday sends half-done work to the cover on Friday evening" with
 }
 
 test "a weekend isn't covered, even with a holiday in it" with scenarios {
-  described =
-    uk_desk([dublin([`"cover": "Boston"`, `"holidays": ["2027-02-06", "2027-02-16"]`]), boston()])
+  described = DeskFile { shifts: [dublin(["2027-02-06", "2027-02-16"], cover: "Boston"), boston()] }
 
   told = """
     From UK, about api, with priority standard. Times are in Europe/London.
@@ -508,15 +443,15 @@ test "a weekend isn't covered, even with a holiday in it" with scenarios {
 }
 
 test "an engineer's ticket goes to their cover, and not to other engineers" with scenarios {
-  away = [`"cover": "Seattle"`, `"holidays": ["2027-02-10..2027-02-19"]`]
-  shifts = [
-    dublin(),
-    weekday_shift("Leeds", "engineers", "Europe/London", away),
-    weekday_shift("Austin", "engineers", "America/Chicago"),
-    weekday_shift("Seattle", "engineers", "America/Los_Angeles"),
-  ]
-
-  described = uk_desk(shifts, topic: `"replies": 2, "escalation": {"percent": 100, "effort": "4h"}`)
+  described = DeskFile {
+    shifts: [
+      dublin(),
+      leeds(["2027-02-10..2027-02-19"], cover: "Seattle"),
+      Shift { name: "Austin", zone: "America/Chicago", team: "engineers" },
+      Shift { name: "Seattle", zone: "America/Los_Angeles", team: "engineers" },
+    ],
+    topics: [Topic { replies: 2, escalation: Escalation { percent: 100, effort: "4h" } }],
+  }
 
   told = """
     From UK, about api, with priority standard. Times are in Europe/London.
@@ -541,10 +476,12 @@ test "an engineer's ticket goes to their cover, and not to other engineers" with
 }
 
 test "two shifts may cover each other" with scenarios {
-  described = uk_desk([
-    dublin([`"cover": "Boston"`, `"holidays": ["2027-02-09"]`]),
-    boston([`"cover": "Dublin"`, `"holidays": ["2027-02-10..2027-02-12"]`]),
-  ])
+  described = DeskFile {
+    shifts: [
+      dublin(["2027-02-09"], cover: "Boston"),
+      boston(["2027-02-10..2027-02-12"], cover: "Dublin"),
+    ],
+  }
 
   told = """
     From UK, about api, with priority standard. Times are in Europe/London.
@@ -572,13 +509,11 @@ test "two shifts may cover each other" with scenarios {
 }
 
 test "a cover's handovers and rereading are listed as usual" with scenarios {
-  shifts = [
-    dublin([`"cover": "Boston"`, `"holidays": ["2027-02-10..2027-02-16"]`]),
-    weekday_shift("Denver", "desk", "America/Denver"),
-    boston(),
-  ]
-
-  described = uk_desk(shifts, 1.5, `"replies": 4`)
+  described = DeskFile {
+    shifts: [dublin(["2027-02-10..2027-02-16"], cover: "Boston"), denver(), boston()],
+    regions: [Region { tickets_per_week: 1.5 }],
+    topics: [Topic { replies: 4 }],
+  }
 
   listed = """
     policy,ticket,region,skill,priority,opened,minutes,customer_minutes,desk_minutes,engineer_minutes,replies,late_replies,late_resolution,escalations,reopenings,handovers,rereading_minutes
@@ -609,21 +544,31 @@ test "a cover's handovers and rereading are listed as usual" with scenarios {
 }
 
 test "working time in days exits with 1" with scenarios {
-  (from, to, command, field) = each(
-    (`"answers_in": "90m"`, `"answers_in": "1d"`, "compare", "answers_in"),
-    (`"reopens_after": "16h"`, `"reopens_after": "0d16h"`, "tickets", "reopens_after"),
+  why = "must be in hours and minutes, since a day could mean 8 hours or 24"
+  var slow_to_answer = file_of(example_json)
+  for edit region in slow_to_answer.regions { region.answers_in = "1d" }
+  expect_refusal(
+    slow_to_answer,
+    "compare desk.json",
+    1,
+    "desk.json: \"regions[0].answers_in\": {why}",
   )
 
-  expect_refused(example_json.replace(from, to), "{command} desk.json", field)
+  slow_to_reopen = DeskFile { ..file_of(example_json), reopens_after: "0d16h" }
+  expect_refusal(slow_to_reopen, "tickets desk.json", 1, "desk.json: \"reopens_after\": {why}")
 }
 
 test "a business promise of a reply in over 9999h exits with 1" with scenarios {
-  described = business_json.replace(`"next_reply": "8h"`, `"next_reply": "9999h1m"`)
-  expect_refused(described, "compare desk.json", each("standard", "9999h"))
+  var described = file_of(business_json)
+  described.priorities[1].next_reply = "9999h1m"
+  why = `desk.json: the business "first_reply" and "next_reply" of priority "standard" `
+    + "can't be over 9999h"
+  expect_refusal(described, "compare desk.json", 1, why)
 }
 
 test "engineers with more work than hours are warned of, though under 95% busy" with scenarios {
-  described = business_json.replace(`"effort": "3h"`, `"effort": "11h"`)
+  var described = file_of(business_json)
+  described.topics[1].escalation = Escalation { percent: 20, effort: "11h" }
 
   reported = """
     10 runs of 92 days from 2027-11-01, with seed 1. Each policy got the same work.
@@ -684,14 +629,17 @@ test "engineers with more work than hours are warned of, though under 95% busy" 
 }
 
 test "a topic with more work than its people's hours is warned of" with scenarios {
-  described = business_json
-    .replace(`3, "skills": ["billing", "api"]`, `1, "skills": ["billing", "api"]`)
-    .replace(
-      `"Dublin", "team": "desk", "people": 1, "skills": ["billing", "api"]`,
-      `"Dublin", "team": "desk", "people": 6, "skills": ["billing"]`,
-    )
-    .replace(`"8h"`, `"9999h"`)
-    .replace(`"rereading"`, `"reopens_after": "24h", "rereading"`)
+  // The desk has seven people, but only the one in Boston knows the api.
+  var described = file_of(business_json)
+  described.shifts[0].people = 6
+  described.shifts[0].skills = ["billing"]
+  described.shifts[1].people = 1
+
+  // The warning doesn't depend on these. They show that the longest business promise is accepted,
+  // and so is a day of working time that's written in hours.
+  described.priorities[1].first_reply = "9999h"
+  described.priorities[1].next_reply = "9999h"
+  described.reopens_after = "24h"
 
   reported = """
     2 runs of 30 days from 2027-11-01, with seed 1. Each policy got the same work.
@@ -752,23 +700,22 @@ test "a topic with more work than its people's hours is warned of" with scenario
   expect_output(described, "compare desk.json --months 1 --runs 2", reported)
 }
 
-test "a ticket that waits for endless holidays exits with 1, and says whose" with scenarios {
-  (usual, closed, message) = each(
-    (
-      `["2027-12-24", "2027-12-31"]`,
-      `["2027-12-24..9999-12-31"]`,
-      `one-owner can't finish: a ticket is waiting for region "Europe", whose "holidays" never end`,
-    ),
-    (
-      `["2027-12-24..2028-01-03"]`,
-      `["2027-12-24..9999-12-31"], "cover": "Boston"`,
-      `local-owner can't finish: a ticket is waiting for shift "Dublin", whose "holidays" never end`,
-    ),
-  )
+test "a ticket that waits for a region's endless holidays exits with 1, and says whose"
+    with scenarios {
+  var described = file_of(business_json)
+  described.regions[0].holidays = ["2027-12-24..9999-12-31"]
+  why =
+    `one-owner can't finish: a ticket is waiting for region "Europe", whose "holidays" never end`
+  expect_refusal(described, each("compare desk.json", "tickets desk.json"), 1, why)
+}
 
-  with_tool(() => {
-    scenarios.write_file("desk.json", business_json.replace(usual, closed))
-    command = each("compare desk.json", "tickets desk.json")
-    expect run_command(command) == refusal(1, message)
-  })
+test "a ticket that waits for a shift's endless holidays exits with 1, and says whose"
+    with scenarios {
+  // The cover lets one-owner finish, but local-owner keeps Europe's new tickets for Dublin.
+  var described = file_of(business_json)
+  described.shifts[0].holidays = ["2027-12-24..9999-12-31"]
+  described.shifts[0].cover = "Boston"
+  why =
+    `local-owner can't finish: a ticket is waiting for shift "Dublin", whose "holidays" never end`
+  expect_refusal(described, each("compare desk.json", "tickets desk.json"), 1, why)
 }
