@@ -88,6 +88,9 @@ test "a ticket's story depends on the policy, but not how it opens" with scenari
 }
 
 test "a ticket that doesn't exist exits with 1" with scenarios {
+  one_too_many = "there's no ticket 15, as this run has 14"
+  expect_refusal(DeskFile {}, "story desk.json 15 --months 1", 1, one_too_many)
+
   count = Study(small_desk(), 3, 1).play(:one_owner, 1).size
   missing = "there's no ticket 5000, as this run has {count}"
   expect_refusal(file_of(small_json), "story desk.json 5000", 1, missing)

@@ -175,3 +175,44 @@ test "the reply that's due first is written first, across both kinds of clock" w
 
   expect_output(described, "tickets desk.json --months 1 --seed 15", listed)
 }
+
+test "a business clock counts the years of an owner's holiday" with scenarios {
+  us = Region {
+    name: "US",
+    zone: "America/New_York",
+    tickets_per_week: 1.0,
+    holidays: ["2027-11-25", "2028-12-23..2029-01-01"],
+  }
+
+  described = DeskFile {
+    shifts: [dublin(["2027-02-10..2029-07-01"])],
+    regions: [us],
+    priorities: [business("8h", "16h", "40h")],
+    topics: [Topic { reply_effort: "30m" }],
+  }
+
+  told = """
+    From US, about api, with priority standard. Times are in America/New_York.
+    The promise clock counts business hours only.
+
+    When              What happened                     Waited on           For  Promise clock
+    Mon 08 Feb 13:36  The customer opens it
+    Tue 09 Feb 04:00  Dublin 1 picks it up
+    Tue 09 Feb 04:18  Dublin 1 replies                  desk            14h 42m         3h 24m
+    Wed 10 Feb 09:35  The customer answers              customer      1d 5h 17m         3h 24m
+    Mon 02 Jul 04:00  Dublin 1 picks it up
+    Mon 02 Jul 04:27  Dublin 1 replies, 4911h 25m late  desk       872d 17h 52m      4930h 49m
+    Mon 02 Jul 11:04  The customer answers              customer         6h 37m      4930h 49m
+    Mon 02 Jul 11:06  Dublin 1 picks it up
+    Mon 02 Jul 11:32  Dublin 1 replies                  desk                28m      4931h 17m
+    Mon 02 Jul 16:41  The customer answers              customer          5h 9m      4931h 17m
+    Tue 03 Jul 04:19  Dublin 1 picks it up
+    Tue 03 Jul 04:37  Dublin 1 replies                  desk            11h 56m      4931h 36m
+
+    Resolved in 875d 14h 1m: 1d 17h 3m with the customer, 873d 20h 58m with the desk and 0m with the engineers.
+    Late replies: 1 of 4. The promise to resolve it in 40h was missed.
+
+    """
+
+  expect_output(described, "story desk.json 2 --policy one-owner --months 1 --seed 1", told)
+}

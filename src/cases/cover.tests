@@ -194,3 +194,61 @@ test "a cover's handovers and rereading are listed as usual" with scenarios {
 
   expect_output(described, "tickets desk.json --months 1 --seed 96", listed)
 }
+
+test "a ticket waits for its owner if the cover lacks its skill, though others have it"
+    with scenarios {
+  described = DeskFile {
+    shifts: [
+      Shift { ..dublin(["2027-02-10..2027-02-12"], cover: "Boston"), skills: ["billing", "api"] },
+      Shift { ..boston(), skills: ["billing"] },
+      denver(),
+    ],
+    topics: [Topic { skill: "billing", replies: 2, reply_effort: "20m" }, Topic {}],
+  }
+
+  told = """
+    From UK, about api, with priority standard. Times are in Europe/London.
+
+    When              What happened                      Waited on         For  Promise clock
+    Tue 09 Feb 11:54  The customer opens it
+    Tue 09 Feb 11:54  Dublin 1 picks it up
+    Tue 09 Feb 12:19  Dublin 1 replies                   desk              25m            25m
+    Tue 09 Feb 15:40  The customer answers               customer       3h 21m            25m
+    Tue 09 Feb 15:40  Dublin 1 picks it up
+    Tue 09 Feb 16:53  Dublin 1 replies                   desk           1h 13m         1h 38m
+    Wed 10 Feb 11:06  The customer answers               customer      18h 13m         1h 38m
+    Mon 15 Feb 09:00  Dublin 1 picks it up
+    Mon 15 Feb 09:24  Dublin 1 replies, 3d 22h 18m late  desk       4d 22h 18m     4d 23h 56m
+    Mon 15 Feb 09:54  The customer answers               customer          30m     4d 23h 56m
+    Mon 15 Feb 09:54  Dublin 1 picks it up
+    Mon 15 Feb 10:58  Dublin 1 replies                   desk            1h 4m          5d 1h
+
+    Resolved in 5d 23h 4m: 22h 4m with the customer, 5d 1h with the desk and 0m with the engineers.
+    Late replies: 1 of 4.
+
+    """
+
+  expect_output(described, "story desk.json 9 --policy one-owner --months 1 --seed 2", told)
+}
+
+test "the cover takes over from an owner whose holidays never end" with scenarios {
+  described = DeskFile { shifts: [dublin(["2027-02-10..9999-12-31"], cover: "Denver"), denver()] }
+
+  told = """
+    From UK, about api, with priority standard. Times are in Europe/London.
+
+    When              What happened                         Waited on      For  Promise clock
+    Tue 09 Feb 11:25  The customer opens it
+    Tue 09 Feb 11:25  Dublin 1 picks it up
+    Tue 09 Feb 12:15  Dublin 1 replies                      desk           50m            50m
+    Wed 10 Feb 09:10  The customer answers                  customer   20h 55m            50m
+    Wed 10 Feb 16:00  Denver 1 takes over, rereads for 12m
+    Wed 10 Feb 16:45  Denver 1 replies                      desk        7h 35m         8h 25m
+
+    Resolved in 1d 5h 20m: 20h 55m with the customer, 8h 25m with the desk and 0m with the engineers.
+    Late replies: 0 of 2.
+
+    """
+
+  expect_output(described, "story desk.json 8 --policy one-owner --months 1 --seed 2", told)
+}

@@ -1,6 +1,8 @@
 // Whole reports, with the warnings that they end in.
 import server/scenarios
-import ../desk_file { Escalation, file_of }
+import ../desk_file {
+  DeskFile, Escalation, Priority, Region, Shift, Topic, boston, dublin, file_of, leeds,
+}
 import ../fixtures { business_json }
 import ../main { expect_output }
 
@@ -136,4 +138,135 @@ test "a topic with more work than its people's hours is warned of" with scenario
     """
 
   expect_output(described, "compare desk.json --months 1 --runs 2", reported)
+}
+
+test "the desk's warning comes before one about the engineers' topic" with scenarios {
+  both: List<Text> = ["billing", "api"]
+  described = DeskFile {
+    shifts: [
+      Shift { ..dublin(), skills: both, hours: "09:00-13:00" },
+      Shift { ..boston(["2027-01-29..2027-03-01"]), skills: both },
+      Shift { ..leeds(), people: 3, skills: ["billing"] },
+      Shift { name: "Pune", zone: "Asia/Kolkata", team: "engineers", days: "tue,thu" },
+    ],
+    regions: [Region { tickets_per_week: 12.0 }],
+    priorities: [Priority { next_reply: "2d", resolution: "10d" }],
+    topics: [
+      Topic { skill: "billing", replies: 2, escalation: Escalation { percent: 20, effort: "2h" } },
+      Topic { escalation: Escalation { percent: 60, effort: "8h" } },
+    ],
+  }
+
+  reported = """
+    2 runs of 28 days from 2027-02-01, with seed 3. Each policy got the same work.
+    Tickets: 90. Replies: 231. Escalations: 47. Reopenings: 0.
+
+                            one-owner  local-owner  rescue  follow-the-sun  shared-queue
+    Days to resolution
+      mean                      14.93        15.11   14.54           14.43         14.43
+      median                    11.40        11.40    7.58            7.57          7.57
+      9 in 10 within            36.76        36.76   36.76           36.05         36.05
+
+    Mean against one-owner
+      best run                      -         0.00   -0.77           -0.85         -0.85
+      worst run                     -        +0.36    0.00           -0.13         -0.13
+
+    Mean days waiting on
+      the customer               0.40         0.38    0.42            0.45          0.45
+      the desk                   5.93         6.18    5.25            5.09          5.09
+      the engineers              8.60         8.56    8.86            8.89          8.89
+
+    Missed promises
+      in all runs                 206          209     196             196           196
+      of replies                69.3%        70.1%   67.1%           67.1%         67.1%
+      of resolutions            51.1%        52.2%   45.6%           45.6%         45.6%
+
+    Tickets with any miss
+      standard                  94.4%        94.4%   94.4%           94.4%         94.4%
+
+    Mean days by region
+      UK                        14.93        15.11   14.54           14.43         14.43
+
+    Cost per ticket
+      handovers                  0.00         0.00    0.23            0.48          0.48
+      minutes rereading           6.5          6.5     8.3            10.1          10.1
+
+    Time spent busy
+      Dublin                    89.9%        89.9%   89.9%           89.9%         89.9%
+      Boston                        -            -       -               -             -
+      Leeds                      0.7%         0.7%    0.7%            0.7%          0.7%
+      Pune                      79.7%        79.7%   79.7%           79.7%         79.7%
+
+    Backlog per run
+      open at the end            18.5         18.5    18.5            18.5          18.5
+
+    one-owner       whoever takes a ticket keeps it
+    local-owner     one owner, from a shift that shares the customer's hours
+    rescue          handed on if its owner won't be back in time for the promise
+    follow-the-sun  handed on whenever its owner is off shift
+    shared-queue    never waits for its owner if someone else is free
+
+    Too much work for the desk: 107 hours a run, with 80 to do it in.
+    Too much api work for the engineers: 157 hours a run, with 64 to do it in.
+    A queue that never empties keeps growing, so more months may show longer waits.
+
+    """
+
+  expect_output(described, "compare desk.json --months 1 --seed 3 --runs 2", reported)
+}
+
+test "a report with no tickets has no averages and no warnings" with scenarios {
+  described = DeskFile {
+    regions: [Region { tickets_per_week: 20.0, holidays: ["2027-01-01..2027-03-31"] }],
+  }
+
+  reported = """
+    1 run of 28 days from 2027-02-01, with seed 1. Each policy got the same work.
+    Tickets: 0. Replies: 0. Escalations: 0. Reopenings: 0.
+
+                            one-owner  local-owner  rescue  follow-the-sun  shared-queue
+    Days to resolution
+      mean                          -            -       -               -             -
+      median                        -            -       -               -             -
+      9 in 10 within                -            -       -               -             -
+
+    Mean against one-owner
+      best run                      -            -       -               -             -
+      worst run                     -            -       -               -             -
+
+    Mean days waiting on
+      the customer                  -            -       -               -             -
+      the desk                      -            -       -               -             -
+      the engineers                 -            -       -               -             -
+
+    Missed promises
+      in all runs                   0            0       0               0             0
+      of replies                    -            -       -               -             -
+      of resolutions                -            -       -               -             -
+
+    Tickets with any miss
+      standard                      -            -       -               -             -
+
+    Mean days by region
+      UK                            -            -       -               -             -
+
+    Cost per ticket
+      handovers                     -            -       -               -             -
+      minutes rereading             -            -       -               -             -
+
+    Time spent busy
+      Dublin                     0.0%         0.0%    0.0%            0.0%          0.0%
+
+    Backlog per run
+      open at the end             0.0          0.0     0.0             0.0           0.0
+
+    one-owner       whoever takes a ticket keeps it
+    local-owner     one owner, from a shift that shares the customer's hours
+    rescue          handed on if its owner won't be back in time for the promise
+    follow-the-sun  handed on whenever its owner is off shift
+    shared-queue    never waits for its owner if someone else is free
+
+    """
+
+  expect_output(described, "compare desk.json --months 1 --runs 1", reported)
 }

@@ -1,6 +1,6 @@
 // How the commands refuse a desk's file. desk.tests has the finer rules.
 import server/scenarios
-import ../desk_file { DeskFile, Shift, boston, business, dublin, file_of }
+import ../desk_file { DeskFile, Region, Shift, boston, business, dublin, file_of }
 import ../fixtures { business_json, example_json }
 import ../main { expect_refusal }
 
@@ -56,5 +56,11 @@ test "a business promise of a reply in over 9999h exits with 1" with scenarios {
   described.priorities[1].next_reply = "9999h1m"
   why = `desk.json: the business "first_reply" and "next_reply" of priority "standard" `
     + "can't be over 9999h"
+  expect_refusal(described, "compare desk.json", 1, why)
+}
+
+test "a customer who answers in no time exits with 1" with scenarios {
+  described = DeskFile { regions: [Region { answers_in: "0m" }] }
+  why = `desk.json: "regions[0].answers_in": must be at least a minute`
   expect_refusal(described, "compare desk.json", 1, why)
 }
