@@ -1,6 +1,7 @@
 import random
+import time
 import ./calendar { minutes_per_day }
-import ./fixtures { between, schedule, utc }
+import ./fixtures { between, odd_clock_changes, schedule, utc }
 
 fn office(off: [Str] = []) -> BusinessHours {
   BusinessHours(schedule("UTC", "mon-fri", "09:00-17:00", off), utc("2027-02-01 00:00"))
@@ -35,20 +36,14 @@ test "the calendar's first days are counted" {
 }
 
 test "as the clocks change, business hours are those that a shift would work" {
-  (name, date) = each(
-    ("America/Nuuk", "2027-03-27"),
-    ("Europe/Berlin", "2027-03-28"),
-    ("America/Havana", "2027-11-07"),
-    ("Australia/Lord_Howe", "2027-10-03"),
-    ("Antarctica/Troll", "2027-10-31"),
-    ("Pacific/Apia", "2011-12-30"),
-    ("America/Juneau", "1867-10-19"),
-  )
+  // The local date of the change is within a day of its date in UTC.
+  (name, change) = each(odd_clock_changes)
+  midnight = utc("{change[..10]} 00:00") + each(-1..=1) * minutes_per_day
+  date = "{time.date(Moment.from_seconds(60 * midnight))}"
 
   // Where 02:30 is skipped, the last of these overlaps the next day's hours.
   clock = each("23:30-23:30", "00:00-24:00", "00:30-02:15", "22:00-06:00", "03:00-02:30")
-  working = schedule(name, "mon-sun", clock, [each(date, "2000-01-01")])
-  midnight = utc("{date} 00:00")
+  working = schedule(name, "mon-sun", clock, [each(date[..], "2000-01-01")])
   start = midnight - 2 * minutes_per_day
   var hours = BusinessHours(working, start)
   for end in start..midnight + 2 * minutes_per_day by 45 {

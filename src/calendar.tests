@@ -1,4 +1,4 @@
-import ./fixtures { between, schedule, utc }
+import ./fixtures { between, odd_clock_changes, schedule, utc }
 
 test "Friday's work carries over the weekend" {
   tokyo = schedule("Asia/Tokyo", "mon-fri", "09:00-17:00")
@@ -44,17 +44,6 @@ test "hours whose end moves past a second midnight are still worked" {
   expect long.next_span(utc("2027-03-26 00:00")) == between("2027-03-27 01:30", "2027-03-28 01:30")
   expect long.next_span(utc("2027-03-28 01:10")) == between("2027-03-28 01:10", "2027-03-28 01:30")
 }
-
-// These clocks change at midnight, by half an hour, by two hours, and by a whole day.
-const odd_clock_changes = [
-  ("America/Nuuk", "2027-03-28 01:00"),
-  ("America/Nuuk", "2027-10-31 01:00"),
-  ("America/Havana", "2027-03-14 05:00"),
-  ("America/Havana", "2027-11-07 05:00"),
-  ("Australia/Lord_Howe", "2027-10-02 15:30"),
-  ("Antarctica/Troll", "2027-10-31 01:00"),
-  ("Pacific/Apia", "2011-12-30 10:00"),
-]
 
 test "a minute is worked or not, wherever the search for it begins" {
   (name, change) = each(odd_clock_changes)
@@ -172,7 +161,7 @@ fn Schedule.minutes_walked(self, period: Span) -> Int {
 }
 
 test "minutes are counted as they're walked, however the clocks change" {
-  (name, change) = each(odd_clock_changes[..] + [("America/Juneau", "1867-10-19 00:30")])
+  (name, change) = each(odd_clock_changes)
   hours = each("23:30-23:30", "00:00-24:00", "00:30-02:15", "22:00-06:00", "03:00-02:30")
   holiday = each("2000-01-01", change[..10])
   working = schedule(name, each("sun", "thu-sat", "mon-sun"), hours, [holiday])

@@ -29,6 +29,20 @@ pub fn schedule(zone: Str, days: Str, hours: Str, off: [Str] = []) -> Schedule {
   Schedule { ..json.decode<Schedule>(fields.finish()), holidays: days_off(off) }
 }
 
+// Zones, and when their clocks change in UTC: by the usual hour, at midnight, by half an hour, by
+// two hours, and by a whole day forward or back.
+pub const odd_clock_changes = [
+  ("Europe/Berlin", "2027-03-28 01:00"),
+  ("America/Nuuk", "2027-03-28 01:00"),
+  ("America/Nuuk", "2027-10-31 01:00"),
+  ("America/Havana", "2027-03-14 05:00"),
+  ("America/Havana", "2027-11-07 05:00"),
+  ("Australia/Lord_Howe", "2027-10-02 15:30"),
+  ("Antarctica/Troll", "2027-10-31 01:00"),
+  ("Pacific/Apia", "2011-12-30 10:00"),
+  ("America/Juneau", "1867-10-19 00:30"),
+]
+
 // A ticket of the desk's first region, topic and priority.
 pub fn script(opened: Str, steps: [(Move, Int)]) -> Script {
   Script {

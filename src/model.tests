@@ -270,6 +270,45 @@ fn draw_world(edit rng: Rng) -> World {
   }
 }
 
+fn draw_holidays(edit rng: Rng) -> List<(Int, Int)> {
+  List.filled_by(rng.below(3), _ => {
+    first = rng.between(1, 10)
+    (first, first + rng.below(4))
+  })
+}
+
+// Anyone may have holidays, and most promises are in business hours.
+fn draw_business_world(edit rng: Rng) -> World {
+  var world = draw_world(edit rng)
+  for edit agent in world.agents { agent.hours.holidays = draw_holidays(edit rng) }
+  for edit hours in world.regions { hours.holidays = draw_holidays(edit rng) }
+  for edit own in world.business_hours {
+    if rng.chance(0.5) {
+      own = Hours { ..draw_hours(edit rng), holidays: draw_holidays(edit rng) }
+    }
+  }
+
+  for edit is_business in world.is_business { is_business = rng.chance(0.6) }
+  world
+}
+
+// Most shifts have a holiday while the tickets are open, and a cover. Some have two people.
+fn draw_covered_world(edit rng: Rng) -> World {
+  var world = draw_world(edit rng)
+  shifts = replace(edit world.agents, [])
+  for shift in shifts {
+    var agent = copy shift
+    first = rng.between(4, 8)
+    agent.hours.holidays = [(first, first + rng.below(2))] + draw_holidays(edit rng)
+    others = shifts.filter(other => other.team == shift.team and other.shift != shift.shift)
+    if rng.chance(0.8) { agent.cover = rng.choice(others)?.shift }
+    world.agents.grow_by(rng.between(1, 2), agent)
+  }
+
+  for edit is_business in world.is_business { is_business = rng.chance(0.3) }
+  world
+}
+
 // With a coarse `grain`, many things happen in the same minute.
 fn draw_script(edit rng: Rng, grain: Int) -> Script {
   var moves = List<Move>()
@@ -356,31 +395,28 @@ fn World.simulated(self, policy: Policy, scripts: [Script]) -> List<Outcome> {
   simulation.play(@desk(), policy, week, scripts).map(outcome_of)
 }
 
-fn World.expect_agreement(self, policy: Policy, scripts: [Script]) {
-  expect @simulated(policy, scripts) == @play(policy, scripts)
+// A desk, and the tickets to play on it.
+type Trial { world: World, scripts: List<Script> }
+
+fn Trial.expect_agreement(self, policy: Policy) {
+  expect @world.simulated(policy, @scripts) == @world.play(policy, @scripts)
 }
 
-fn expect_agreement(seed: Int, policy: Policy) {
+fn draw_trial(seed: Int, draw: fn(edit Rng) -> World, most_tickets: Int) -> Trial {
   var rng = random.new(seed)
-  world = draw_world(edit rng)
+  world = draw(edit rng)
   grain = [1, 30][rng.below(2)]
-  scripts = List.filled_by(rng.between(1, 10), _ => draw_script(edit rng, grain))
-  world.expect_agreement(policy, scripts)
+  scripts = List.filled_by(rng.between(1, most_tickets), _ => draw_script(edit rng, grain))
+  Trial { world, scripts }
 }
 
-test "the same people work the same minutes as in the model" (seed: Int, policy: Policy) {
-  expect_agreement(seed, policy)
-}
-
-// A slow test gets only a few generated inputs, which are too few to reach the rarer rules.
-test "the model agrees on a fixed set of desks" {
-  set_time_limit(120s)
-  expect_agreement(each(100..160), each(Policy.all))
-}
+fn plain_trial(seed: Int) -> Trial { draw_trial(seed, draw_world, 10) }
+fn business_trial(seed: Int) -> Trial { draw_trial(seed, draw_business_world, 10) }
+fn covered_trial(seed: Int) -> Trial { draw_trial(seed, draw_covered_world, 20) }
 
 // Every workday begins or ends at midnight, or both. Tickets come in the hours before it, and move
 // only on the hour or the half hour.
-fn expect_agreement_at_midnight(seed: Int, policy: Policy) {
+fn midnight_trial(seed: Int) -> Trial {
   var rng = random.new(seed)
   var world = World { ..draw_world(edit rng), base: 0, per_reply: 0 }
   for edit agent in world.agents {
@@ -400,85 +436,45 @@ fn expect_agreement_at_midnight(seed: Int, policy: Policy) {
     script
   })
 
-  world.expect_agreement(policy, scripts)
+  Trial { world, scripts }
+}
+
+test "the same people work the same minutes as in the model" (seed: Int, policy: Policy) {
+  plain_trial(seed).expect_agreement(policy)
+}
+
+// A slow test gets only a few generated inputs, which are too few to reach the rarer rules.
+test "the model agrees on a fixed set of desks" {
+  set_time_limit(120s)
+  plain_trial(each(100..160)).expect_agreement(each(Policy.all))
 }
 
 test "the model agrees when workdays, jobs and customers' waits end in the same minute" {
   set_time_limit(120s)
-  expect_agreement_at_midnight(each(0..100), each(Policy.all))
-}
-
-fn draw_holidays(edit rng: Rng) -> List<(Int, Int)> {
-  List.filled_by(rng.below(3), _ => {
-    first = rng.between(1, 10)
-    (first, first + rng.below(4))
-  })
-}
-
-fn expect_agreement_in_business_hours(seed: Int, policy: Policy) {
-  var rng = random.new(seed)
-  var world = draw_world(edit rng)
-  for edit agent in world.agents { agent.hours.holidays = draw_holidays(edit rng) }
-  for edit hours in world.regions { hours.holidays = draw_holidays(edit rng) }
-  for edit own in world.business_hours {
-    if rng.chance(0.5) {
-      own = Hours { ..draw_hours(edit rng), holidays: draw_holidays(edit rng) }
-    }
-  }
-
-  for edit is_business in world.is_business { is_business = rng.chance(0.6) }
-  grain = [1, 30][rng.below(2)]
-  scripts = List.filled_by(rng.between(1, 10), _ => draw_script(edit rng, grain))
-  world.expect_agreement(policy, scripts)
+  midnight_trial(each(0..100)).expect_agreement(each(Policy.all))
 }
 
 test "the model agrees on holidays and business hours" (seed: Int, policy: Policy) {
-  expect_agreement_in_business_hours(seed, policy)
+  business_trial(seed).expect_agreement(policy)
 }
 
 test "the model agrees on a fixed set of desks with holidays and business hours" {
   set_time_limit(120s)
-  expect_agreement_in_business_hours(each(0..60), each(Policy.all))
-}
-
-// Most shifts have a holiday while the tickets are open, and a cover. Some have two people.
-fn draw_covered_world(edit rng: Rng) -> World {
-  var world = draw_world(edit rng)
-  shifts = replace(edit world.agents, [])
-  for shift in shifts {
-    var agent = copy shift
-    first = rng.between(4, 8)
-    agent.hours.holidays = [(first, first + rng.below(2))] + draw_holidays(edit rng)
-    others = shifts.filter(other => other.team == shift.team and other.shift != shift.shift)
-    if rng.chance(0.8) { agent.cover = rng.choice(others)?.shift }
-    world.agents.grow_by(rng.between(1, 2), agent)
-  }
-
-  for edit is_business in world.is_business { is_business = rng.chance(0.3) }
-  world
-}
-
-fn draw_covered_play(seed: Int) -> (World, List<Script>) {
-  var rng = random.new(seed)
-  world = draw_covered_world(edit rng)
-  grain = [1, 30][rng.below(2)]
-  (world, List.filled_by(rng.between(1, 20), _ => draw_script(edit rng, grain)))
+  business_trial(each(0..60)).expect_agreement(each(Policy.all))
 }
 
 test "the model agrees on cover" (seed: Int, policy: Policy) {
-  (world, scripts) = draw_covered_play(seed)
-  world.expect_agreement(policy, scripts)
+  covered_trial(seed).expect_agreement(policy)
 }
 
 test "the model agrees on a fixed set of desks with cover" {
   set_time_limit(120s)
-  (world, scripts) = draw_covered_play(each(0..100))
-  world.expect_agreement(each(:one_owner, :local_owner), scripts)
+  covered_trial(each(0..100)).expect_agreement(each(:one_owner, :local_owner))
 }
 
 test "cover changes nothing under the other three policies" {
   set_time_limit(120s)
-  (world, scripts) = draw_covered_play(each(0..60))
+  Trial { world, scripts } = covered_trial(each(0..60))
   policy: Policy = each(:rescue, :follow_the_sun, :shared_queue)
   var uncovered = copy world
   for edit agent in uncovered.agents { agent.cover = none }
