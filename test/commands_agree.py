@@ -1,21 +1,18 @@
 #!/usr/bin/env python3
 """Works out the report's figures again from the CSV, and checks a story against its row."""
 import csv
-import os
 import statistics
-import subprocess
 from datetime import datetime, timedelta, timezone
-from pathlib import Path
 
-DESK = Path(__file__).parent.parent / "examples" / "three-sites.json"
+from harness import example, run
+
 END = datetime(2027, 5, 1, tzinfo=timezone.utc)
 DAY = 24 * 60
 
 
-def run(command, *options):
+def output_of(command):
     # With the default seed, a command that ignored the option would still agree.
-    arguments = [os.environ["PROGRAM"], command, DESK, "--seed", "7", *options]
-    return subprocess.check_output(arguments, text=True)
+    return run(example("three-sites"), f"{command} --seed 7").output
 
 
 def mean(rows, column):
@@ -30,8 +27,8 @@ def resolved(row):
     return datetime.fromisoformat(row["opened"]) + timedelta(minutes=int(row["minutes"]))
 
 
-runs = [list(csv.DictReader(run("tickets", "--run", number).splitlines())) for number in "12"]
-report = run("compare", "--runs", "2").splitlines()
+runs = [list(csv.DictReader(output_of(f"tickets --run {number}").splitlines())) for number in "12"]
+report = output_of("compare --runs 2").splitlines()
 policies = report[3].split()
 assert len(policies) == 5
 
@@ -71,7 +68,7 @@ for column, policy in enumerate(policies):
         assert line.split()[-5:][column] == figure, (policy, line, figure)
 
 slowest = max(under("follow-the-sun", runs[1]), key=lambda row: int(row["minutes"]))
-story = run("story", slowest["ticket"], "--run", "2", "--policy", "follow-the-sun")
+story = output_of(f"story {slowest['ticket']} --run 2 --policy follow-the-sun")
 assert story.startswith("From {region}, about {skill}, with priority {priority}.".format(**slowest))
 assert f"Late replies: {slowest['late_replies']} of {slowest['replies']}." in story
 assert story.count("takes over") == int(slowest["handovers"])

@@ -1,22 +1,11 @@
 #!/usr/bin/env python3
 """Runs a desk of 280 people, and one with twenty times the tickets that it's staffed for."""
-import json
-import os
-import subprocess
-from pathlib import Path
-
-EXAMPLE = Path(__file__).parent.parent / "examples" / "three-sites.json"
+from harness import example, run
 
 
 def report(times_the_people, times_the_tickets):
-    desk = json.loads(EXAMPLE.read_text())
-    for shift in desk["shifts"]:
-        shift["people"] *= times_the_people
-    for region in desk["regions"]:
-        region["tickets_per_week"] *= times_the_tickets
-    Path("desk.json").write_text(json.dumps(desk))
-    command = [os.environ["PROGRAM"], "compare", "desk.json", "--runs", "1"]
-    return subprocess.check_output(command, text=True, timeout=120)
+    desk = example("three-sites", times_the_people, times_the_tickets)
+    return run(desk, "compare --runs 1", timeout=120).output
 
 
 staffed, swamped = report(20, 20), report(1, 20)
