@@ -46,7 +46,7 @@ fn Demand.by_topic(self, team: Team) -> [Int] {
 // In minutes. One with no `skill` is about the whole team.
 pub data Overload { skill: Name?, work: Int, staffed: Int }
 
-spec fn hours_of(desk: Desk, team: Team, staffed_by_shift: [Int]) -> Int {
+spec fn team_minutes(desk: Desk, team: Team, staffed_by_shift: [Int]) -> Int {
   range_list(0, desk.shifts.size)
     .sum(at => if desk.shifts.get(at)?.team == team { staffed_by_shift.get(at) else 0 } else { 0 })
 }
@@ -55,7 +55,7 @@ spec fn hours_of(desk: Desk, team: Team, staffed_by_shift: [Int]) -> Int {
 pub fn Demand.overloads(self, desk: Desk, team: Team, staffed_by_shift: [Int]) -> List<Overload> {
   // A team with more work than hours is always warned of, and no warning is false.
   claim (any found in result { found.skill is none })
-    == (@total(team) > hours_of(desk, team, staffed_by_shift))
+    == (@total(team) > team_minutes(desk, team, staffed_by_shift))
   claim every found in result { found.work > found.staffed }
 
   whole = Overload {
@@ -77,7 +77,7 @@ pub fn Demand.overloads(self, desk: Desk, team: Team, staffed_by_shift: [Int]) -
 }
 
 fn staffed_for(desk: Desk, team: Team, skill: Name?, staffed_by_shift: [Int]) -> Int {
-  claim if skill is none { result == hours_of(desk, team, staffed_by_shift) }
+  claim if skill is none { result == team_minutes(desk, team, staffed_by_shift) }
 
   var total = 0
   for at, shift in desk.shifts {

@@ -6,7 +6,7 @@ import ./desk { Team }
 import ./study { Study, Summary, Tally }
 
 // A shift that works this much of its time has a queue that hardly ever empties.
-const overloaded_percent = 95
+const too_busy_percent = 95
 
 // What a cell shows when there's nothing to measure.
 const no_figure = "-"
@@ -19,7 +19,9 @@ pub fn render(study: Study, summaries: [Summary]) -> Text {
   sheet.add_waiting()
   sheet.add_promises(study)
   sheet.add_regions(study)
-  sheet.add_workload(study)
+  sheet.add_costs()
+  sheet.add_time_busy(study)
+  sheet.add_backlog()
 
   parts: List<Text> = [
     introduction(study, baseline),
@@ -28,7 +30,7 @@ pub fn render(study: Study, summaries: [Summary]) -> Text {
       summaries.map(summary => ["{summary.policy}", "{summary.policy.meaning}"]),
       [],
     ),
-    overload_warnings(study, summaries),
+    warnings(study, summaries),
   ]
 
   parts.filter(part => not part.is_empty()).join("\n")
@@ -120,13 +122,16 @@ fn Sheet.add_regions(edit self, study: Study) {
   }
 }
 
-fn Sheet.add_workload(edit self, study: Study) {
+fn Sheet.add_costs(edit self) {
   @heading("Cost per ticket")
   @row("handovers", summary => fixed(ratio(summary.all.handovers, summary.all.tickets())))
   @row(
     "minutes rereading",
     summary => fixed(ratio(summary.all.rereading, summary.all.tickets()), 1),
   )
+}
+
+fn Sheet.add_time_busy(edit self, study: Study) {
   @heading("Time spent busy")
   for index, shift in study.desk.shifts {
     @row(
@@ -134,40 +139,42 @@ fn Sheet.add_workload(edit self, study: Study) {
       summary => percent(summary.worked_by_shift[index], summary.staffed_by_shift[index]),
     )
   }
+}
 
+fn Sheet.add_backlog(edit self) {
   @heading("Backlog per run")
   @row("open at the end", summary => fixed(ratio(summary.open_at_end, summary.by_run.size), 1))
 }
 
-fn is_overloaded(worked: Int, staffed: Int) -> Bool { 100 * worked > overloaded_percent * staffed }
+fn warnings(study: Study, summaries: [Summary]) -> Text {
+  // Every policy has the same work and hours.
+  lines = busy_warnings(study, summaries) + overload_warnings(study, summaries[0])
+  if lines.is_empty() { return "" }
 
-fn overload_warnings(study: Study, summaries: [Summary]) -> Text {
-  var warnings = ""
+  lines + "A queue that never empties keeps growing, so more months may show longer waits.\n"
+}
+
+fn is_too_busy(worked: Int, staffed: Int) -> Bool { 100 * worked > too_busy_percent * staffed }
+
+fn busy_warnings(study: Study, summaries: [Summary]) -> Text {
+  var lines = ""
   for index, shift in study.desk.shifts {
     var policies = List<Text>()
     for summary in summaries {
-      if is_overloaded(summary.worked_by_shift[index], summary.staffed_by_shift[index]) {
+      if is_too_busy(summary.worked_by_shift[index], summary.staffed_by_shift[index]) {
         policies.push(summary.policy.title)
       }
     }
 
     if not policies.is_empty() {
-      warnings.add("{shift.name} is over {overloaded_percent}% busy under {policies.join(", ")}.\n")
+      lines.add("{shift.name} is over {too_busy_percent}% busy under {policies.join(", ")}.\n")
     }
   }
 
-  // Every policy has the same work and hours.
-  warnings.add(too_much_work(study, summaries[0]))
-  if not warnings.is_empty() {
-    warnings.add(
-      "A queue that never empties keeps growing, so more months may show longer waits.\n"
-    )
-  }
-
-  warnings
+  lines
 }
 
-fn too_much_work(study: Study, summary: Summary) -> Text {
+fn overload_warnings(study: Study, summary: Summary) -> Text {
   var lines = ""
   runs = summary.by_run.size
   for team in Team.all {

@@ -131,7 +131,7 @@ test "time spent busy goes by the hours that holidays leave, and has no figure i
   expect cells(report, "West")[0] == "100.0%"
 }
 
-test is_overloaded {
+test is_too_busy {
   950, 1000 => false
   951, 1000 => true
   0, 0      => false
