@@ -8,7 +8,7 @@ pub type Demand { desk: List<Int>, engineers: List<Int> }
 pub spec fn Demand.total(self, team: Team) -> Int { @by_topic(team).sum() }
 
 // The effort that was drawn for the team's moves in this conversation.
-pub spec fn effort_in(script: Script, team: Team) -> Int {
+spec fn effort_in(script: Script, team: Team) -> Int {
   script.steps.sum(step => {
     match (team, step.move) {
       (:desk, :reply | :escalate) | (:engineers, :investigate) => step.effort
@@ -23,7 +23,16 @@ pub fn Demand.new(desk: Desk) -> Demand {
   Demand { desk: List.filled(desk.topics.size, 0), engineers: List.filled(desk.topics.size, 0) }
 }
 
-pub fn Demand.add(edit self, script: Script) {
+pub fn Demand.add_run(edit self, scripts: [Script]) {
+  // Each team is given the drawn effort of every ticket, and no more.
+  claim @total(:desk) == (old self).total(:desk) + scripts.sum(one => effort_in(one, :desk))
+  claim @total(:engineers)
+    == (old self).total(:engineers) + scripts.sum(one => effort_in(one, :engineers))
+
+  for script in scripts { @add(script) }
+}
+
+fn Demand.add(edit self, script: Script) {
   claim @total(:desk) == (old self).total(:desk) + effort_in(script, :desk)
   claim @total(:engineers) == (old self).total(:engineers) + effort_in(script, :engineers)
 

@@ -3,7 +3,7 @@ import sorted
 import unicode { Align }
 import ./calendar { minutes_per_day }
 import ./desk { Team }
-import ./study { Study, Summary, Tally }
+import ./study { Comparison, Study, Summary, Tally }
 
 // A shift that works this much of its time has a queue that hardly ever empties.
 const too_busy_percent = 95
@@ -11,7 +11,8 @@ const too_busy_percent = 95
 // What a cell shows when there's nothing to measure.
 const no_figure = "-"
 
-pub fn render(study: Study, summaries: [Summary]) -> Text {
+pub fn render(study: Study, comparison: Comparison) -> Text {
+  summaries = comparison.summaries
   baseline = summaries[0]
   var sheet = Sheet { summaries }
   sheet.rows.push([""] + summaries.map(summary => "{summary.policy}"))
@@ -20,7 +21,7 @@ pub fn render(study: Study, summaries: [Summary]) -> Text {
   sheet.add_promises(study)
   sheet.add_regions(study)
   sheet.add_costs()
-  sheet.add_time_busy(study)
+  sheet.add_time_busy(study, comparison.staffed_by_shift)
   sheet.add_backlog()
 
   parts: List<Text> = [
@@ -30,7 +31,7 @@ pub fn render(study: Study, summaries: [Summary]) -> Text {
       summaries.map(summary => ["{summary.policy}", "{summary.policy.meaning}"]),
       [],
     ),
-    warnings(study, summaries),
+    warnings(study, comparison),
   ]
 
   parts.filter(part => not part.is_empty()).join("\n")
@@ -131,13 +132,10 @@ fn Sheet.add_costs(edit self) {
   )
 }
 
-fn Sheet.add_time_busy(edit self, study: Study) {
+fn Sheet.add_time_busy(edit self, study: Study, staffed_by_shift: [Int]) {
   @heading("Time spent busy")
   for index, shift in study.desk.shifts {
-    @row(
-      shift.name,
-      summary => percent(summary.worked_by_shift[index], summary.staffed_by_shift[index]),
-    )
+    @row(shift.name, summary => percent(summary.worked_by_shift[index], staffed_by_shift[index]))
   }
 }
 
@@ -146,9 +144,8 @@ fn Sheet.add_backlog(edit self) {
   @row("open at the end", summary => fixed(ratio(summary.open_at_end, summary.by_run.size), 1))
 }
 
-fn warnings(study: Study, summaries: [Summary]) -> Text {
-  // Every policy has the same work and hours.
-  lines = busy_warnings(study, summaries) + overload_warnings(study, summaries[0])
+fn warnings(study: Study, comparison: Comparison) -> Text {
+  lines = busy_warnings(study, comparison) + overload_warnings(study, comparison)
   if lines.is_empty() { return "" }
 
   lines + "A queue that never empties keeps growing, so more months may show longer waits.\n"
@@ -156,12 +153,12 @@ fn warnings(study: Study, summaries: [Summary]) -> Text {
 
 fn is_too_busy(worked: Int, staffed: Int) -> Bool { 100 * worked > too_busy_percent * staffed }
 
-fn busy_warnings(study: Study, summaries: [Summary]) -> Text {
+fn busy_warnings(study: Study, comparison: Comparison) -> Text {
   var lines = ""
   for index, shift in study.desk.shifts {
     var policies = List<Text>()
-    for summary in summaries {
-      if is_too_busy(summary.worked_by_shift[index], summary.staffed_by_shift[index]) {
+    for summary in comparison.summaries {
+      if is_too_busy(summary.worked_by_shift[index], comparison.staffed_by_shift[index]) {
         policies.push(summary.policy.title)
       }
     }
@@ -174,11 +171,11 @@ fn busy_warnings(study: Study, summaries: [Summary]) -> Text {
   lines
 }
 
-fn overload_warnings(study: Study, summary: Summary) -> Text {
+fn overload_warnings(study: Study, comparison: Comparison) -> Text {
   var lines = ""
-  runs = summary.by_run.size
+  runs = comparison.runs
   for team in Team.all {
-    for excess in summary.demand.overloads(study.desk, team, summary.staffed_by_shift) {
+    for excess in comparison.demand.overloads(study.desk, team, comparison.staffed_by_shift) {
       kind = if excess.skill is some(skill) { "{skill} work" } else { "work" }
       lines.add(
         "Too much {kind} for the {team.name}: {hours_a_run(excess.work, runs)} hours a run, "

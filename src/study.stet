@@ -2,7 +2,7 @@
 import cores
 import ./calendar { Span }
 import ./desk { Desk }
-import ./overload { Demand, effort_in }
+import ./overload { Demand }
 import ./policy { Policy }
 import ./simulation { is_full_play }
 import ./staff
@@ -28,14 +28,27 @@ pub fn Study.play(self, policy: Policy, run: Int) -> List<Ticket> {
   simulation.play(@desk, policy, @period, workload.draw(@desk, @period, @seed, run))
 }
 
-// A summary for each policy, in their order.
-pub fn Study.compare(self, runs: Int) -> List<Summary> {
+// What some runs came to. The work and the staffed time are the same under every policy.
+pub data Comparison {
+  runs: Int,
+  summaries: List<Summary>,     // For each policy, in their order.
+  staffed_by_shift: List<Int>,  // The minutes on duty during the period, over all the runs.
+  demand: Demand,
+}
+
+pub fn Study.compare(self, runs: Int) -> Comparison {
   claim if succeeds {
-    result.size == Policy.all.size
-      and every at, summary in result { identical(summary, @summarize(Policy.all[at], runs)) }
+    result.summaries.size == Policy.all.size and every at, summary in result.summaries {
+      identical(summary, @summarize(Policy.all[at], runs))
+    }
   }
 
-  cores.map(Policy.all, policy => @summarize(policy, runs))
+  summaries = cores.map(Policy.all, policy => @summarize(policy, runs))
+  var demand = Demand(@desk)
+  for run in 1..=runs { demand.add_run(workload.draw(@desk, @period, @seed, run)) }
+  staffed_by_shift =
+    @desk.shifts.map(shift => runs * shift.people * shift.schedule.value.minutes_in(@period))
+  Comparison { runs, summaries, staffed_by_shift, demand }
 }
 
 spec fn lives_of(tickets: [Ticket]) -> [Int] {
@@ -127,9 +140,7 @@ pub type Summary {
   pub readonly by_run: List<Tally> = [],
   pub readonly by_region: List<Tally>,
   pub readonly by_priority: List<Tally>,
-  pub readonly staffed_by_shift: List<Int>,  // The minutes on duty during the period.
-  pub readonly worked_by_shift: List<Int>,   // How many of those went on tickets.
-  pub readonly demand: Demand,
+  pub readonly worked_by_shift: List<Int>,  // The minutes spent on tickets during the period.
   pub readonly open_at_end: Int = 0,
 }
   // The total has just the tickets of the runs.
@@ -142,17 +153,8 @@ fn Summary.new(desk: Desk, policy: Policy) -> Summary {
     policy,
     by_region: desk.regions.map(_ => Tally {}),
     by_priority: desk.priorities.map(_ => Tally {}),
-    staffed_by_shift: List.filled(desk.shifts.size, 0),
     worked_by_shift: List.filled(desk.shifts.size, 0),
-    demand: Demand(desk),
   }
-}
-
-// Each team is given the drawn effort of every ticket, and no more.
-spec fn adds_work(later: Demand, earlier: Demand, tickets: [Ticket]) -> Bool {
-  later.total(:desk) == earlier.total(:desk) + tickets.sum(one => effort_in(one.script, :desk))
-    and later.total(:engineers)
-      == earlier.total(:engineers) + tickets.sum(one => effort_in(one.script, :engineers))
 }
 
 fn Summary.add_run(edit self, study: Study, tickets: [Ticket]) {
@@ -163,24 +165,17 @@ fn Summary.add_run(edit self, study: Study, tickets: [Ticket]) {
   }
 
   claim if succeeds { @all.adds_to(old @all, tickets) }
-  claim if succeeds { adds_work(@demand, old @demand, tickets) }
-
-  for index, shift in study.desk.shifts {
-    @staffed_by_shift[index] += shift.people * shift.schedule.value.minutes_in(study.period)
-  }
 
   people = staff.hire(study.desk, study.period.start)
   var run = Tally {}
   for at, ticket in tickets {
     invariant run.lives == lives_of(tickets[..at])
     invariant @all.adds_to(old @all, tickets[..at])
-    invariant adds_work(@demand, old @demand, tickets[..at])
 
     run.add(ticket)
     @all.add(ticket)
     @by_region[ticket.script.region].add(ticket)
     @by_priority[ticket.script.priority].add(ticket)
-    @demand.add(ticket.script)
     if ticket.ledger.last_move > study.period.end { @open_at_end += 1 }
     for sitting in ticket.sittings {
       @worked_by_shift[people[sitting.person].shift] += sitting.span.overlap(study.period)
