@@ -174,11 +174,12 @@ pub fn Schedule.workday(self, day: time.DayNumber) -> Span? {
 
 // The same as if there were no holidays, and only what's left of them at `from`.
 fn Schedule.usual_workday(self, day: time.DayNumber, from: Minute = Int.min_value()) -> Span? {
-  if not @days.has(day) { return none }
+  // The calendar's last day has no hours, since there's no next day for them to end on.
+  if not @days.has(day) or day == calendar_end - 1 { return none }
 
   date = time.Date.from_day_number(day)
-  next_date = try date.plus_days(1)
-  end = @zone.minute_at(if @hours.is_overnight() { next_date } else { date }, @hours.to)
+  end_date = if @hours.is_overnight() { time.Date.from_day_number(day + 1) } else { date }
+  end = @zone.minute_at(end_date, @hours.to)
 
   // Looking up a local time is slow, so a day that's over doesn't get its start looked up.
   if end <= from { return none }

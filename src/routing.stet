@@ -50,9 +50,13 @@ fn Simulation.pass_on(edit self, id: TicketId) {
   if ticket.team() is some(team) {
     due = ticket.ledger.reply_due(edit @business_hours[ticket.script.region])
     route = @route_for(ticket, team, due)
-    if not @queues.has(route) { @queues[route] = Queue { takers: @takers(route) } }
-    edit queue = @queues.get(route) else panic("the queue was just made")
-    queue.waiting.push((due, id), is_earlier)
+    if edit @queues.get(route) is some(queue) {
+      queue.waiting.push((due, id), is_earlier)
+    } else {
+      var queue = Queue { takers: @takers(route) }
+      queue.waiting.push((due, id), is_earlier)
+      @queues[route] = queue
+    }
 
     // Without this step, the proof needs a long search.
     prove every other: TicketId {
@@ -195,7 +199,16 @@ fn best_taker(workers: [Worker], takers: [PersonId], ticket: Ticket, now: Minute
   claim if result is some(taker) { ticket.can_go_to(workers[taker].person, now) }
   claim if result is some(taker) { workers[taker].job is none and not ticket.is_resolved() }
 
+  // Most queues have only one taker, and then there's nothing to weigh up.
+  if takers is [only] {
+    return if workers[only].can_take(ticket, now) { only } else { none }
+  }
+
   takers
-    .filter(id => workers[id].job is none and ticket.can_go_to(workers[id].person, now))
+    .filter(id => workers[id].can_take(ticket, now))
     .min_by(id => (ticket.owner() != id, ticket.unread(id), workers[id].free_since))
+}
+
+fn Worker.can_take(self, ticket: Ticket, now: Minute) -> Bool {
+  @job is none and ticket.can_go_to(@person, now)
 }
