@@ -8,7 +8,7 @@ pub type Demand { desk: List<Int>, engineers: List<Int> }
 pub spec fn Demand.total(self, team: Team) -> Int { @by_topic(team).sum() }
 
 // The effort that was drawn for the team's moves in this conversation.
-spec fn effort_in(script: Script, team: Team) -> Int {
+pub spec fn effort_in(script: Script, team: Team) -> Int {
   script.steps.sum(step => {
     match (team, step.move) {
       (:desk, :reply | :escalate) | (:engineers, :investigate) => step.effort

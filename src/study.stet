@@ -1,8 +1,8 @@
 // Plays several runs under every policy, and adds up what happened.
 import cores
 import ./calendar { Span }
-import ./desk { Desk }
-import ./overload { Demand }
+import ./desk { Desk, Team }
+import ./overload { Demand, effort_in }
 import ./policy { Policy }
 import ./simulation { is_full_play }
 import ./staff
@@ -43,12 +43,39 @@ pub fn Study.compare(self, runs: Int) -> Comparison {
     }
   }
 
+  // Each team is given the effort of the very tickets that the policies play.
+  claim if succeeds {
+    result.demand.total(:desk) == @effort_drawn(:desk, runs)
+      and result.demand.total(:engineers) == @effort_drawn(:engineers, runs)
+  }
+
   summaries = cores.map(Policy.all, policy => @summarize(policy, runs))
-  var demand = Demand(@desk)
-  for run in 1..=runs { demand.add_run(workload.draw(@desk, @period, @seed, run)) }
   staffed_by_shift =
     @desk.shifts.map(shift => runs * shift.people * shift.schedule.value.minutes_in(@period))
-  Comparison { runs, summaries, staffed_by_shift, demand }
+  Comparison { runs, summaries, staffed_by_shift, demand: @demand(runs) }
+}
+
+// The team's effort on all the tickets that are drawn for these runs.
+spec fn Study.effort_drawn(self, team: Team, runs: Int) -> Int {
+  if runs <= 0 { return 0 }
+  if workload.draw(@desk, @period, @seed, runs) returns scripts {
+    return @effort_drawn(team, runs - 1) + scripts.sum(one => effort_in(one, team))
+  }
+
+  0
+}
+
+// It draws the tickets again, since keeping every run's would take a lot of memory.
+fn Study.demand(self, runs: Int) -> Demand {
+  var demand = Demand(@desk)
+  for done in 0..runs {
+    invariant demand.total(:desk) == @effort_drawn(:desk, done)
+    invariant demand.total(:engineers) == @effort_drawn(:engineers, done)
+
+    demand.add_run(workload.draw(@desk, @period, @seed, done + 1))
+  }
+
+  demand
 }
 
 spec fn lives_of(tickets: [Ticket]) -> [Int] {
