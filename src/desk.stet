@@ -4,40 +4,8 @@ import json { Json }
 import time
 import ./calendar { Schedule }
 import ./ledger { ClockKind, Promise }
+import ./lengths { Effort, Length, PositiveLength, Wait, WorkingTime, without_days }
 
-// A length of time, written like 45m, 1h30m or 2d.
-pub data Length { minutes: Int, is_in_days: Bool = false } where minutes >= 0
-
-pub Length is Shown {
-  fn text(self) -> Text { "{@minutes}m" }
-}
-
-pub Length is FromText {
-  misfit = "must be a length of time in whole minutes, such as 45m, 1h30m or 2d"
-
-  fn read(text: Str) -> Length? {
-    micros = (try time.parse_duration(text)).micros()
-    minute = 1m.micros()
-    if micros < 0 or micros % minute != 0 { return none }
-
-    Length { minutes: micros / minute, is_in_days: has_days(text) }
-  }
-}
-
-const between_units = ascii_set_where(byte => not byte.is_letter())
-
-// Whether any unit is days, weeks or years, as in 1d4h, 2 weeks or P1DT4H.
-fn has_days(length: Str) -> Bool {
-  length.lower_ascii().split_in(between_units).any(unit => unit.get(0) is some('d' | 'w' | 'y'))
-}
-
-pub type PositiveLength = Length where it.minutes > 0, "must be at least a minute"
-
-// A length that only passes during someone's working hours.
-pub type WorkingTime = Length
-  where not it.is_in_days, "must be in hours and minutes, since a day could mean 8 hours or 24"
-
-pub type Effort = WorkingTime where it.minutes > 0, "must be at least a minute"
 pub type Count = Int where it >= 1, "must be at least 1"
 pub type Percent = F64 where 0.0 <= it <= 100.0, "must be from 0 to 100"
 pub type Positive = F64 where it > 0.0, "must be above 0"
@@ -64,7 +32,7 @@ pub data Shift {
 pub data Region {
   name: Name,
   tickets_per_week: Positive,
-  answers_in: Effort,
+  answers_in: Wait,
   schedule: Flat<Schedule>,
   business_hours: Schedule? = none,
 }
@@ -122,7 +90,7 @@ pub data Desk {
   regions: List<Region>,
   priorities: List<Priority>,
   topics: List<Topic>,
-  reopens_after: Effort = Length { minutes: 16 * 60 },
+  reopens_after: Wait = WorkingTime { minutes: 16 * 60 },
   rereading: Rereading,
 }
 
@@ -176,16 +144,15 @@ fn check_cover(desk: Desk, shift: Shift) {
 // Finding when a business reply is due takes a step for each workday of its promise.
 const max_business_reply_hours = 9999
 
+// A promise is only working time if its priority's clock says so, so its type can't check that.
 fn check_promises(priority: Priority) {
   if priority.clock != :business { return }
 
-  is_in_days = priority.first_reply.is_in_days
-    or priority.next_reply.is_in_days
-    or priority.resolution?.is_in_days == true
-  if is_in_days {
+  var promises: List<Length> = [priority.first_reply, priority.next_reply]
+  if priority.resolution is some(resolution) { promises.push(resolution) }
+  if promises.any(promise => promise.in_working_time() is none) {
     fail Invalid {
-      message: "write the business promises of priority \"{priority.name}\" in hours and minutes, "
-        + "since a day could mean 8 hours or 24",
+      message: "write the business promises of priority \"{priority.name}\" {without_days}",
     }
   }
 

@@ -15,11 +15,6 @@ test "the example is read" {
   expect desk.regions[1].schedule.value.usual_weekly_minutes() == 45 * 60
 }
 
-test "a length is whole minutes" {
-  expect Length.read("1d2h3m") == Length { minutes: 1563, is_in_days: true }
-  expect Length.read(each("", "15", "90s", "-5m", "soon")) is none
-}
-
 test "a wrong value is refused with its place" {
   expect refusal("Europe/Dublin", "Dublin")
     == `"shifts[1].zone": must be a time zone, such as Europe/Dublin`
@@ -180,4 +175,9 @@ test "only a promise in real time may be in days, weeks or years" {
   } else {
     expect answer == "accepted"
   }
+}
+
+test "no days at all is refused as days in working time, and as too short in a promise" {
+  expect refusal(`"12m"`, `"0d"`).contains("must be in hours and minutes")
+  expect refusal(`"2d"`, `"0d"`).ends_with("must be at least a minute")
 }

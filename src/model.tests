@@ -3,9 +3,10 @@
 import format { Flat }
 import random { Rng }
 import ./calendar { Schedule }
-import ./desk { Desk, Escalation, Length, Name, Priority, Region, Rereading, Shift, Team, Topic }
+import ./desk { Desk, Escalation, Name, Priority, Region, Rereading, Shift, Team, Topic }
 import ./fixtures { between, schedule, small_desk }
 import ./ledger { Move }
+import ./lengths { Length, WorkingTime }
 import ./policy { Policy }
 import ./simulation
 import ./ticket { Ticket }
@@ -339,6 +340,7 @@ fn Hours.schedule(self) -> Flat<Schedule> {
 }
 
 fn length(minutes: Int) -> Length { Length { minutes } }
+fn working(minutes: Int) -> WorkingTime { WorkingTime { minutes } }
 
 fn World.desk(self) -> Desk {
   Desk {
@@ -366,10 +368,10 @@ fn World.desk(self) -> Desk {
     topics: skills.map(skill => Topic {
       skill,
       replies: 1.0,
-      reply_effort: length(usual_reply),
-      escalation: Escalation { percent: 30.0, effort: length(usual_investigation) },
+      reply_effort: working(usual_reply),
+      escalation: Escalation { percent: 30.0, effort: working(usual_investigation) },
     }),
-    rereading: Rereading { base: length(@base), per_reply: length(@per_reply) },
+    rereading: Rereading { base: working(@base), per_reply: working(@per_reply) },
   }
 }
 

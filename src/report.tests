@@ -1,7 +1,8 @@
 import random
-import ./desk { Desk, Escalation, Length, Name, Team }
+import ./desk { Desk, Escalation, Name, Team }
 import ./fixtures { days_off, example_desk, small_desk }
 import ./ledger { Move }
+import ./lengths { WorkingTime }
 import ./policy { Policy }
 import ./workload
 
@@ -160,7 +161,10 @@ fn draw_stretched_desk(seed: Int) -> Desk {
   for edit region in drawn.regions { region.tickets_per_week = F64(rng.between(5, 30)) }
   for edit topic in drawn.topics {
     topic.share = rng.between(1, 5)
-    topic.escalation = Escalation { percent: 30.0, effort: Length { minutes: rng.between(1, 900) } }
+    topic.escalation = Escalation {
+      percent: 30.0,
+      effort: WorkingTime { minutes: rng.between(1, 900) },
+    }
   }
 
   drawn

@@ -1,6 +1,6 @@
 import format { Flat }
-import ./desk { Length }
 import ./fixtures { days_off, february, schedule, script, small_desk, two_replies, utc }
+import ./lengths { Length, WorkingTime }
 
 fn resolved_at(desk: Desk, policy: Policy, scripts: [Script]) -> List<Minute> {
   play(desk, policy, february(), scripts).map(ticket => ticket.ledger.last_move)
@@ -28,7 +28,7 @@ test "a rescue goes by the average effort of the ticket's own topic" {
   var patient = small_desk()
   patient.priorities[0].next_reply = Length { minutes: 15 * 60 + 30 }
   patient.topics.push(patient.topics[0])
-  patient.topics[1].reply_effort = Length { minutes: 21 }
+  patient.topics[1].reply_effort = WorkingTime { minutes: 21 }
   (topic, resolved) = each((0, "2027-02-02 00:20"), (1, "2027-02-01 09:25"))
   expect resolved_at(patient, :rescue, [Script { ..two_replies(), topic }]) == [utc(resolved)]
 }
@@ -37,7 +37,7 @@ test "an owner who goes home leaves a slow ticket to be rescued, though one due 
   var patient = small_desk()
   patient.priorities[0].next_reply = Length { minutes: 17 * 60 }
   patient.topics.push(patient.topics[0])
-  patient.topics[1].reply_effort = Length { minutes: 60 }
+  patient.topics[1].reply_effort = WorkingTime { minutes: 60 }
 
   // The customers answer at 07:30 and 07:40, but East is busy with a third until going home.
   scripts = [

@@ -1,5 +1,5 @@
-import ./desk { Length }
 import ./fixtures { example_desk, script, small_desk }
+import ./lengths { Length }
 import ./simulation
 import ./workload { Script }
 

@@ -1,5 +1,5 @@
-import ./desk { Length }
 import ./fixtures { between, example_desk, february, script, small_desk, two_replies }
+import ./lengths { Length }
 
 test "a run's tickets are added up" {
   study = Study(small_desk(), 1, 1)
