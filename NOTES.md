@@ -37,11 +37,10 @@ None.
 - People work on one ticket at a time, and only the end of their shift interrupts them. There's no
   overtime, and there are no breaks. Someone whose workday runs straight into the next, as with
   `00:00-24:00`, stays on shift.
-- A local time that the clocks skip moves forward with them.
 - The ticket whose reply is due soonest is taken first, and the older one in a tie. The resolution
   promise is measured, but doesn't affect the order or cause a rescue.
 - Among the free people who may take a ticket, it goes to its owner, then to whoever has least to
-  reread, and then to whoever has been free longest. Whoever takes it becomes its owner.
+  reread, and then to whoever has been free longest.
 - Reading and half-done work are never lost. Someone who returns to a case rereads only the replies
   that they missed. Engineers reread too, so even `one-owner` has some rereading.
 
