@@ -22,17 +22,15 @@ pub fn Schedule.minutes_in(self, span: Span) -> Int {
     workdays_are_near(self, minute)
   }
 
+  // So the count starts at nothing, and has all of the span's working minutes by `end_day`.
   prove @worked_before(first_day, span.start, span.end) == 0
-  prove @worked_before(end_day, span.start, span.end) == @working_minutes(span.start, span.end)
+    and @worked_before(end_day, span.start, span.end) == @working_minutes(span.start, span.end)
   if first_day >= end_day { return 0 }
 
   week = @plain_week()
   var counter = Counter { schedule: self, span, day: first_day }
   var steady = Steady(@zone, moment_of((first_day - 2 * max_days_apart) * minutes_per_day))
   while counter.day < end_day {
-    invariant counter.day <= end_day and identical(counter.schedule, self) and counter.span == span
-    invariant identical(steady.zone, @zone)
-
     while steady.end <= counter.day * micros_per_day + @hours.opens() * micros_per_minute {
       steady.pass_change()
     }

@@ -197,6 +197,8 @@ fn Summary.add_run(edit self, study: Study, tickets: [Ticket]) {
   var run = Tally {}
   for at, ticket in tickets {
     invariant run.lives == lives_of(tickets[..at])
+
+    // The totals have gained just the tickets so far.
     invariant @all.adds_to(old @all, tickets[..at])
 
     run.add(ticket)
